@@ -33,3 +33,19 @@ class Bar(NamedTuple):
     time: Time
     key: int  # the number of sharps, or minus the number of flats
     length: Fraction
+
+
+class Change(NamedTuple):
+    mark: str | None = None
+    time: Time | None = None
+    key: int | None = None
+
+
+class Plan(NamedTuple):
+    """What all the parts of a piece share."""
+
+    time: Time
+    key: int
+    pickup: Fraction | None
+    changes: dict[int, Change]  # by bar number, where the first full bar is 1
+    end: Fraction

@@ -9,8 +9,9 @@ from pathlib import Path
 sys.dont_write_bytecode = True
 sys.path.insert(0, str(Path(__file__).resolve().parent.parent))
 
-from old_shop.music import Bar, Note, Pitch, Time
+from old_shop.music import Bar, Change, Note, Pitch, Plan, Time
 from old_shop.reader import Unreadable, read
+from old_shop.writer import values, write
 
 SIGNS = {-2: "bb", -1: "b", 0: "", 1: "#", 2: "##"}
 
@@ -77,6 +78,32 @@ class ReaderTest(unittest.TestCase):
         ]:
             with self.subTest(text), self.assertRaisesRegex(Unreadable, problem):
                 read(text)
+
+
+class WriterTest(unittest.TestCase):
+    def test_every_mark_is_written_and_reads_back(self):
+        notes = [
+            Note(Pitch("D", 0, 5), Fraction(0), Fraction(1, 4)),
+            Note(Pitch("B", -1, 4), Fraction(5, 8), Fraction(5, 8)),
+        ]
+        changes = {2: Change(mark="A", time=Time(2, 4), key=0)}
+        text = write("Oboe", Plan(Time(3, 4), -1, Fraction(1, 4), changes, end=Fraction(2)), notes)
+        self.assertEqual(
+            text.splitlines(),
+            [
+                "= Oboe",
+                "3/4 (1b) pickup Dn5:4 |",
+                "3/4 (1b) r:4. Bb4:4. |",
+                "[A] 2/4 (0) ~Bb4:4 r:4 |",
+                "2/4 (0) r:2 |",
+            ],
+        )
+        self.assertEqual(read(text).notes, notes)
+
+    def test_values(self):
+        for length, written in [("2", "1 1"), ("7/8", "2 4."), ("5/8", "2 8"), ("7/12", "2 12"), ("1/5", "5")]:
+            with self.subTest(length):
+                self.assertEqual(" ".join(values(Fraction(length))), written)
 
 
 unittest.main()
