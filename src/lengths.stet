@@ -1,0 +1,64 @@
+// Musical time, which is counted in ticks so that every sum is exact.
+
+// This is 256 × 9 × 5 × 7 × 11 × 13, which has room for 256th notes and for tuplets of up to 16.
+pub const whole_note = 11_531_520
+
+// A start or a length. The upper end is only there to keep sums within an Int.
+pub type Ticks = Int where 0 <= it <= 1 << 60
+pub type Length = Ticks where it > 0
+
+// The number of equal notes that fill a whole note: 4 for quarters, and 12 for triplet eighths.
+pub type Division = Int where 1 <= it <= whole_note and whole_note % it == 0
+
+// Reads a number of whole notes, such as "2" or "3/8". Returns none unless that's a whole number of
+// ticks.
+pub fn parse_ticks(text: Str) -> Ticks? {
+  (above, below) = text.cut('/')
+  numerator = try above.parse_digits(10)
+  denominator = if below is some(digits) { try digits.parse_digits(10) } else { 1 }
+  if denominator == 0 { return none }
+  common = numerator.gcd(denominator)
+  division = try Division.of(denominator / common)
+  Ticks.of(try (numerator / common).checked_mul(whole_note / division))
+}
+
+// A length that one note or rest can have on paper.
+pub type Value { pub readonly ticks: Length, division: Division, dots: Dots }
+
+type Dots = Int where 0 <= it <= 2
+
+pub fn Value.text(self) -> Text { "{@division}{".".repeat(@dots)}" }
+
+const values_longest_first: List<Value> = all_values()
+
+// Tuplets get no dots, since a dotted triplet is a plain note in disguise.
+fn all_values() -> List<Value> {
+  var values = List<Value>()
+  for small in 1..=whole_note.isqrt() {
+    if whole_note % small != 0 { continue }
+    for division in [small, whole_note / small] {
+      ticks = whole_note / division
+      values.push(Value { ticks, division, dots: 0 })
+      if 256 % division != 0 { continue }
+      if ticks % 2 == 0 {
+        values.push(Value { ticks: ticks + ticks / 2, division, dots: 1 })
+      }
+
+      if ticks % 4 == 0 {
+        values.push(Value { ticks: 2 * ticks - ticks / 4, division, dots: 2 })
+      }
+    }
+  }
+
+  values.sorted_by(value => -value.ticks)
+}
+
+// The value to begin with when writing this length: the longest that fits, among those that leave
+// a remainder no finer than the length itself. So 5/8 begins with a half, and not with a triplet.
+pub fn first_value(length: Length) -> Value {
+  claim result.ticks <= length
+
+  grain = length.gcd(whole_note)
+  values_longest_first.first_where(value => value.ticks <= length and value.ticks % grain == 0)
+    else panic("the grain divides a whole note, so it's a value itself")
+}

@@ -1,0 +1,49 @@
+test parse_ticks {
+  "0"                    => 0
+  "2"                    => 23_063_040
+  "3/8"                  => 4_324_320
+  "17/34"                => 5_765_760
+  "1/17"                 => none
+  "1/512"                => none
+  "1/0"                  => none
+  "-1/4"                 => none
+  "1/"                   => none
+  "0.5"                  => none
+  "999999999999"         => none
+  "99999999999999999999" => none
+}
+
+fn written(length: Str) -> Text {
+  var left: Int = parse_ticks(length) else panic("not a length"), values = List<Text>()
+  while left > 0 {
+    value = first_value(left)
+    values.push(value.text())
+    left -= value.ticks
+  }
+
+  values.join(" ")
+}
+
+test written {
+  "1/4"   => "4"
+  "3/8"   => "4."
+  "7/8"   => "2.."
+  "5/8"   => "2 8"
+  "9/8"   => "1 8"
+  "2"     => "1 1"
+  "1/12"  => "12"
+  "7/12"  => "2 12"
+  "9/20"  => "4 5"
+  "3/256" => "128."
+}
+
+test "every value lasts as long as its division and dots say" {
+  for value in values_longest_first {
+    (times, over) = [(1, 1), (3, 2), (7, 4)][value.dots]
+    expect value.ticks * value.division * over == whole_note * times
+  }
+}
+
+test "every length has a first value" (length: Length) {
+  expect first_value(length).ticks <= length
+}

@@ -1,0 +1,90 @@
+// Pitches and signatures, with the spellings that the note list and the shorthand share.
+import ./lengths { Division, Length, Ticks, whole_note }
+
+pub table Letter | text: Str | place_among_sharps: Int {
+  c              | "C"       | 2
+  d              | "D"       | 4
+  e              | "E"       | 6
+  f              | "F"       | 1
+  g              | "G"       | 3
+  a              | "A"       | 5
+  b              | "B"       | 7
+}
+
+pub table Accidental | text: Str {
+  double_flat        | "bb"
+  flat               | "b"
+  natural            | "n"
+  sharp              | "#"
+  double_sharp       | "##"
+}
+
+// Middle C begins octave 4.
+pub type Octave = Int where 0 <= it <= 9
+
+pub data Pitch { letter: Letter, accidental: Accidental, octave: Octave }
+
+// Reads a pitch such as "C4", "F#5" or "Bbb3".
+pub fn Pitch.parse(text: Str) -> Pitch? {
+  letter = try Letter.all.first_where(each => text.starts_with(each.text))
+  octave = try (try text.bytes.last()).to_digit(10)
+  sign = try text.slice(1, text.size - 1)
+  accidental: Accidental = if sign.is_empty() {
+    :natural
+  } else {
+    try Accidental.all.first_where(each => each.text == sign)
+  }
+
+  Pitch { letter, accidental, octave }
+}
+
+// The line or space that a pitch is written on, counting up from C0.
+pub fn Pitch.position(self) -> Int { 7 * @octave + Int(@letter) }
+
+pub data Note { pitch: Pitch, start: Ticks, length: Length }
+
+pub fn Note.end(self) -> Int { @start + @length }
+
+// The upper end is only there to keep a bar's length within Ticks.
+pub type Beats = Int where 1 <= it <= 1 << 32
+
+pub data Time { beats: Beats, unit: Division }
+
+pub fn Time.parse(text: Str) -> Time? {
+  (beats, some(unit)) = text.cut('/') else return none
+  Time {
+    beats: try Beats.of(try beats.parse_digits(10)),
+    unit: try Division.of(try unit.parse_digits(10)),
+  }
+}
+
+pub fn Time.text(self) -> Text { "{@beats}/{@unit}" }
+pub fn Time.length(self) -> Length { @beats * (whole_note / @unit) }
+
+// Flats count as negative sharps.
+pub data Key { sharps: Int } where -7 <= sharps <= 7
+
+// Reads a key such as "2#", "3b" or "0".
+pub fn Key.parse(text: Str) -> Key? {
+  for sharps in -7..=7 {
+    key = Key { sharps }
+    if key.text() == text { return key }
+  }
+
+  none
+}
+
+pub fn Key.text(self) -> Text {
+  if @sharps > 0 { "{@sharps}#" } else if @sharps < 0 { "{-@sharps}b" } else { "0" }
+}
+
+pub fn Key.accidental(self, letter: Letter) -> Accidental {
+  // Flats come in the opposite order to sharps.
+  if letter.place_among_sharps <= @sharps {
+    :sharp
+  } else if 8 - letter.place_among_sharps <= -@sharps {
+    :flat
+  } else {
+    :natural
+  }
+}
