@@ -1,0 +1,144 @@
+// Reads the list of notes that the command is given. README.md describes its lines.
+import ./lengths { Length, parse_ticks }
+import ./music { Key, Note, Pitch, Time }
+import ./score { Change, Mark, Part, Plan, Score }
+
+pub table Problem | message: Str {
+  unknown_line    | "expected time, key, pickup, bar, part, or a pitch with its start and length"
+  bad_pitch       | "expected a pitch such as C4, F#5 or Bbb3"
+  bad_start       | "expected a start in whole notes, such as 0 or 17/8, that the shorthand can write"
+  bad_length      | "expected a length in whole notes, such as 1 or 3/8, that the shorthand can write"
+  bad_time        | "expected a time signature such as 3/4"
+  bad_key         | "expected a key from 7b through 0 to 7#"
+  bad_bar         | "expected a bar number from 1 up"
+  bad_mark        | "a rehearsal mark is made of ASCII letters and digits"
+  bad_name        | "a part needs a name, with no control characters"
+  repeated        | "an earlier line has already given this"
+  no_part         | "a note needs a part line above it"
+  overlap         | "this note starts before an earlier one in its part has ended"
+  long_pickup     | "a pickup has to be shorter than a full bar"
+  bar_after_end   | "the notes end before this bar"
+  no_time         | "there's no time signature"
+  no_notes        | "there are no notes"
+}
+
+// There's no line if something is missing from the whole list.
+pub data Mistake { line: Int?, problem: Problem }
+
+pub fn parse(text: Str) -> Score {
+  var draft = Draft {}
+  for index, line in text.trim_prefix("\u{feff}").lines() {
+    (content, _) = line.cut('%')
+    draft.add(content.trim(), index + 1) catch problem { fail Mistake { line: index + 1, problem } }
+  }
+
+  draft.finish()
+}
+
+// The lines so far. Some mistakes only show at the end, so this keeps line numbers for those.
+type Draft {
+  time: Time? = none,
+  key: Key? = none,
+  pickup: Numbered<Length>? = none,
+  changes: Map<Int, Numbered<Change>> = Map(),
+  parts: Map<Text, List<Numbered<Note>>> = Map(),
+  current_part: Text? = none,
+}
+
+type Numbered<T> { line: Int, item: T }
+
+fn Draft.add(edit self, content: Str, line: Int) {
+  match content.words().list() {
+    [] => {}
+    ["time", time] => set_once(edit @time, parse_time(time))
+    ["key", key] => set_once(edit @key, parse_key(key))
+    ["pickup", length] => set_once(edit @pickup, Numbered { line, item: parse_length(length) })
+    ["bar", number, what, value] => @add_change(number, what, value, line)
+    ["part", ..] => @begin_part(content.trim_prefix("part").trim())
+    [pitch, start, length] => @add_note(parse_note(pitch, start, length), line)
+    else => fail Problem.unknown_line
+  }
+}
+
+fn Draft.add_change(edit self, bar: Str, what: Str, value: Str, line: Int) {
+  number = bar.parse_digits(10) else fail Problem.bad_bar
+  if number < 1 { fail Problem.bad_bar }
+  edit change = @changes.get_or_insert(number, Numbered { line, item: Change {} }).item
+  match what {
+    "mark" => set_once(edit change.mark, Mark.of(value) else fail Problem.bad_mark)
+    "time" => set_once(edit change.time, parse_time(value))
+    "key" => set_once(edit change.key, parse_key(value))
+    else => fail Problem.unknown_line
+  }
+}
+
+fn Draft.begin_part(edit self, name: Str) {
+  if name.is_empty() or name.chars.any(c => c.is_unsafe_to_print()) { fail Problem.bad_name }
+  if @parts.has(name) { fail Problem.repeated }
+  @parts[name] = []
+  @current_part = name
+}
+
+fn Draft.add_note(edit self, note: Note, line: Int) {
+  name = @current_part else fail Problem.no_part
+  @parts[name].push(Numbered { line, item: note })
+}
+
+fn set_once<T>(edit setting: T?, take value: T) {
+  if setting is not none { fail Problem.repeated }
+  setting = value
+}
+
+fn parse_time(text: Str) -> Time { Time.parse(text) else fail Problem.bad_time }
+fn parse_key(text: Str) -> Key { Key.parse(text) else fail Problem.bad_key }
+
+fn parse_length(text: Str) -> Length {
+  ticks = parse_ticks(text) else fail Problem.bad_length
+  Length.of(ticks) else fail Problem.bad_length
+}
+
+fn parse_note(pitch: Str, start: Str, length: Str) -> Note {
+  Note {
+    pitch: Pitch.parse(pitch) else fail Problem.bad_pitch,
+    start: parse_ticks(start) else fail Problem.bad_start,
+    length: parse_length(length),
+  }
+}
+
+fn Draft.finish(self) -> Score {
+  time = @time else fail Mistake { line: none, problem: :no_time }
+  if @pickup is some(pickup) and pickup.item >= time.length() {
+    fail Mistake { line: pickup.line, problem: :long_pickup }
+  }
+
+  parts = @parts.map((name, notes) => sorted_part(name, notes))
+  end = parts.filter_map(part => part.notes.last()?.end()).max()
+    else fail Mistake { line: none, problem: :no_notes }
+  plan = Plan {
+    time,
+    key: @key else Key { sharps: 0 },
+    pickup: @pickup?.item,
+    changes: Map.of_pairs(@changes.map((number, change) => (number, change.item))),
+    end,
+  }
+
+  last_bar = plan.measures().count(measure => measure.pickup is none)
+  for number, change in @changes {
+    if number > last_bar { fail Mistake { line: change.line, problem: :bar_after_end } }
+  }
+
+  Score { plan, parts }
+}
+
+fn sorted_part(name: Str, listed: [Numbered<Note>]) -> Part {
+  var notes = List<Note>()
+  for note in listed.sorted_by(each => each.item.start) {
+    if notes.last() is some(before) and note.item.start < before.end() {
+      fail Mistake { line: note.line, problem: :overlap }
+    }
+
+    notes.push(note.item)
+  }
+
+  Part { name, notes }
+}

@@ -1,0 +1,83 @@
+import ./lengths { whole_note }
+import ./score { Measure }
+
+const sample = """
+  % Lines may come in any order, and so may a part's notes.
+  bar 2 mark A
+  time 3/4
+  key 1b
+  pickup 1/4
+  bar 2 time 2/4
+  bar 3 key 0
+
+  part Flöte  I  % The rest of the line is the name.
+  Bb4 1 3/4
+  C5 0 1/4
+  part Pauken
+  """
+
+test "a list with every kind of line" {
+  score = parse(sample)
+  quarter = whole_note / 4
+  expect score.parts.map(part => part.name) == ["Flöte  I", "Pauken"]
+  expect score.parts[0].notes.map(note => (note.pitch.letter.text, note.start, note.length))
+    == [("C", 0, quarter), ("B", 4 * quarter, 3 * quarter)]
+  expect score.parts[1].notes.is_empty()
+
+  (waltz, march) = (Time { beats: 3, unit: 4 }, Time { beats: 2, unit: 4 })
+  expect score.plan.measures() == [
+    Measure { time: waltz, key: Key { sharps: -1 }, pickup: quarter },
+    Measure { time: waltz, key: Key { sharps: -1 } },
+    Measure { mark: "A", time: march, key: Key { sharps: -1 } },
+    Measure { time: march, key: Key { sharps: 0 } },
+  ]
+}
+
+test "a list may come from a Windows editor" {
+  expect parse("\u{feff}" + sample.replace("\n", "\r\n")) == parse(sample)
+}
+
+// The problem with a line that follows a valid list of one bar.
+fn problem_with(line: Str) -> Problem? {
+  _ = parse("time 2/4\nbar 1 mark A\npart Horn\nC4 0 1/4\n{line}") catch mistake {
+    expect mistake.line == 5
+    return mistake.problem
+  }
+
+  none
+}
+
+test problem_with {
+  "D4 1/4 1/4"     => none
+  "D4 1/4"         => :unknown_line
+  "bar 1 tempo 80" => :unknown_line
+  "H4 1/4 1/4"     => :bad_pitch
+  "D4 -1 1/4"      => :bad_start
+  "D4 1/4 0"       => :bad_length
+  "D4 1/4 1/17"    => :bad_length
+  "bar 1 time 4"   => :bad_time
+  "key D"          => :bad_key
+  "bar 0 mark B"   => :bad_bar
+  "bar 1 mark B]"  => :bad_mark
+  "part"           => :bad_name
+  "part a\x1bb"    => :bad_name
+  "part Horn"      => :repeated
+  "time 2/4"       => :repeated
+  "bar 1 mark B"   => :repeated
+  "E4 0 1/4"       => :overlap
+  "E4 1/8 1/4"     => :overlap
+  "pickup 1/2"     => :long_pickup
+  "bar 2 mark B"   => :bar_after_end
+}
+
+expect parse("time 2/4\nC4 0 1") fails Mistake { line: 2, problem: :no_part }
+expect parse("part Horn\nC4 0 1") fails Mistake { line: none, problem: :no_time }
+expect parse("time 2/4\npart Horn") fails Mistake { line: none, problem: :no_notes }
+
+test "a damaged list is read or refused" (position: u16, new_char: Char?) {
+  var chars = sample.char_list(), text = ""
+  index = Int(position) % chars.size
+  if new_char is some(char) { chars[index] = char } else { chars.truncate(index) }
+  for char in chars { text.push_char(char) }
+  _ = parse(text) catch _ {}
+}
