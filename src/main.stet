@@ -1,17 +1,21 @@
-// shorthand [--part NAME] [NOTES]
+// shorthand [--part NAME] [--old] [NOTES]
 //
 // Prints the parts of a note list in the shop's shorthand.
 import cli
 import io
 import system
+import ./bars
+import ./compact
 import ./note_list { Mistake }
 import ./old_programs
 import ./score { Part, Score }
+import ./shorthand
 
 // Writes a list of notes as parts in the shop's shorthand.
 data Options {
   notes: cli.File?,  // the list of notes, or else standard input
   part: Text?,       // write only this part
+  old: Bool,         // print the old verbose writer's version instead
 }
 
 Options is cli.Cli { notes as "NOTES", part as "--part NAME" }
@@ -48,7 +52,13 @@ fn chosen_parts(take parts: List<Part>, wanted: Text?) -> List<Part> {
 
 fn run(options: Options) {
   Score { plan, parts } = read_score(options.notes)
-  texts = chosen_parts(parts, options.part).map(part => old_programs.write(plan, part))
+  measures = plan.measures()
+  texts = chosen_parts(parts, options.part).map(part => if options.old {
+    old_programs.write(plan, part)
+  } else {
+    shorthand.part_text(part.name, compact.write(bars.lay_out(measures, part)))
+  })
+
   io.write_stdout(texts.join("\n")) catch e {
     fail Failure { cause: :lost, message: "the output is incomplete: {e}" }
   }

@@ -14,11 +14,18 @@ fn with_tool(scene: fn()) {
 }
 
 test "every part is written, or just the one that's asked for" with scenarios {
-  horn = "= Horn\n2/4 (0) F#4:2 |\n2/4 (0) ~F#4:4 Gn4:4 |\n"
-  drums = "= Pauken\n2/4 (0) r:2 |\n2/4 (0) r:2 |\n"
+  horn = "= Horn\n2/4 (0) F#4:2 | ~F:4 G |\n"
+  drums = "= Pauken\n2/4 (0) r:2 | r |\n"
   with_tool(() => {
     expect run_command("duet") == CommandResult { stdout: "{horn}\n{drums}" }
     expect run_command("--part Horn", input: duet) == CommandResult { stdout: horn }
+  })
+}
+
+test "the old writer's version can be had instead" with scenarios {
+  with_tool(() => {
+    expect run_command("duet --old --part Horn").stdout
+      == "= Horn\n2/4 (0) F#4:2 |\n2/4 (0) ~F#4:4 Gn4:4 |\n"
   })
 }
 

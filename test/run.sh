@@ -3,7 +3,7 @@
 set -eu
 
 printf 'time 2/4\npart Horn\nF#4 0 3/4\n' > notes
-printf '= Horn\n2/4 (0) F#4:2 |\n2/4 (0) ~F#4:4 r:4 |\n' > expected
+printf '= Horn\n2/4 (0) F#4:2 | ~F:4 r |\n' > expected
 "$PROGRAM" notes > parts
 diff expected parts
 

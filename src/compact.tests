@@ -1,0 +1,55 @@
+import ./bars as layout
+import ./note_list
+import ./shorthand
+
+// Writes notes that follow one another, each a quarter long unless it has a length after a colon.
+// `plan` has the list's other lines, separated by commas.
+fn written(plan: Str, notes: Str) -> Text {
+  var list = "{plan.replace(", ", "\n")}\npart Horn\n", eighths = 0
+  for word in notes.words() {
+    (pitch, count) = word.cut(':')
+    length = (count else "2").to_int() else panic("not a number of eighths")
+    if pitch != "r" { list.add("{pitch} {eighths}/8 {length}/8\n") }
+    eighths += length
+  }
+
+  score = note_list.parse(list)
+  text = shorthand.part_text("Horn", write(layout.lay_out(score.plan.measures(), score.parts[0])))
+  text.trim_prefix("= Horn\n").trim_end()
+}
+
+test "a length is written when it changes, even on a rest" {
+  expect written("time 3/4", "C4 C4:3 r:1 C4:1 r:1 C4:4") == "3/4 (0) C4:4 C:4. r:8 | C r C:2 |"
+}
+
+test "an octave is written after a leap of a fifth or more, however it's spelled" {
+  expect written("time 4/4", "C4 F4 C4 G4 C5 r B4 B5") == "4/4 (0) C4:4 F C G4 | C r B B5 |"
+  expect written("time 4/4", "Fb4 B#4 B#3 Fb4") == "4/4 (0) Fb4:4 B# B#3 F4 |"
+}
+
+test "an accidental lasts until the barline, in its own octave" {
+  expect written("time 4/4", "F#4 F#4 F#5 F4 F#4 F##4 F#4 F#4")
+    == "4/4 (0) F#4:4 F F#5 Fn4 | F# F## F# F |"
+  expect written("time 2/4, key 1b", "Bb4 B4 Bb4 Bb3") == "2/4 (1b) B4:4 Bn | B B3 |"
+}
+
+test "an accidental that's tied over a barline doesn't reach the next note" {
+  expect written("time 2/4", "F#4:6 F#4") == "2/4 (0) F#4:2 | ~F:4 F# |"
+  expect written("time 2/4", "F#4:6 F4") == "2/4 (0) F#4:2 | ~F:4 F |"
+}
+
+test "signatures are written when they change" {
+  expect written("time 1/4, pickup 1/8, key 1#, bar 2 key 0, bar 3 time 2/8", "F#4:1 F#4 F#4 F4")
+    == "1/4 (1#) pickup F4:8 | F:4 | (0) F# | 2/8 F |"
+}
+
+test "a rehearsal mark starts afresh, even at a rest or in the middle of a tie" {
+  plan = "time 2/4, key 1#, bar 2 mark A"
+  expect written(plan, "G4 G4 G4 G4") == "2/4 (1#) G4:4 G |\n[A] 2/4 (1#) G4:4 G |"
+  expect written(plan, "G4 r:8 G4") == "2/4 (1#) G4:4 r |\n[A] 2/4 (1#) r:2 | r:4 G4 |"
+  expect written(plan, "G4 F4:4 F#4") == "2/4 (1#) G4:4 Fn |\n[A] 2/4 (1#) ~Fn4:4 F# |"
+}
+
+test "lines break between bars" {
+  expect written("time 1/4", "C4 ".repeat(20)) == "1/4 (0) C4:4 |{" C |".repeat(16)}\nC | C | C |"
+}
