@@ -1,15 +1,14 @@
 // shorthand [--part NAME] [--old] [NOTES]
 //
-// Prints the parts of a note list in the shop's shorthand.
+// Prints the parts of a note list in the shop's shorthand, and on standard error how they compare
+// with the old writer's.
 import cli
 import io
 import system
-import ./bars
-import ./compact
 import ./note_list { Mistake }
-import ./old_programs
+import ./proofread { Approved }
 import ./score { Part, Score }
-import ./shorthand
+import ./versions
 
 // Writes a list of notes as parts in the shop's shorthand.
 data Options {
@@ -24,6 +23,7 @@ table Cause | exit_code: u8 {
   bad_notes | 1
   bad_call  | 2
   lost      | 3
+  misread   | 4
 }
 
 type Failure { cause: Cause, message: Text }
@@ -50,18 +50,21 @@ fn chosen_parts(take parts: List<Part>, wanted: Text?) -> List<Part> {
   parts
 }
 
-fn run(options: Options) {
-  Score { plan, parts } = read_score(options.notes)
-  measures = plan.measures()
-  texts = chosen_parts(parts, options.part).map(part => if options.old {
-    old_programs.write(plan, part)
-  } else {
-    shorthand.part_text(part.name, compact.write(bars.lay_out(measures, part)))
-  })
-
-  io.write_stdout(texts.join("\n")) catch e {
+fn print_parts(parts: [Approved]) {
+  io.write_stdout(parts.map(part => part.text).join("\n")) catch e {
     fail Failure { cause: :lost, message: "the output is incomplete: {e}" }
   }
+}
+
+fn run(options: Options) {
+  Score { plan, parts } = read_score(options.notes)
+  written = chosen_parts(parts, options.part)
+      .map(part => versions.write_both(plan, part)) catch versions.Disagreement(e) {
+    fail Failure { cause: :misread, message: e.message() }
+  }
+
+  print_parts(written.map(both => if options.old { both.verbose } else { both.compact }))
+  for both in written { io.print_error(both.summary) }
 }
 
 fn main() -> u8 {

@@ -1,5 +1,6 @@
 // These tests run the real main, and the real Python, on a simulated machine.
 import server/scenarios { CommandResult, run_command, write_file }
+import ./old_programs { OldPrograms, Reading }
 
 const duet = """
   time 2/4
@@ -16,9 +17,13 @@ fn with_tool(scene: fn()) {
 test "every part is written, or just the one that's asked for" with scenarios {
   horn = "= Horn\n2/4 (0) F#4:2 | ~F:4 G |\n"
   drums = "= Pauken\n2/4 (0) r:2 | r |\n"
+  horn_summary = "Horn: both versions read back correctly (2 notes, 0 marks); compact 32 characters, verbose 46\n"
+  drums_summary = "Pauken: both versions read back correctly (0 notes, 0 marks); compact 27 characters, verbose 37\n"
   with_tool(() => {
-    expect run_command("duet") == CommandResult { stdout: "{horn}\n{drums}" }
-    expect run_command("--part Horn", input: duet) == CommandResult { stdout: horn }
+    expect run_command("duet")
+      == CommandResult { stdout: "{horn}\n{drums}", stderr: horn_summary + drums_summary }
+    expect run_command("--part Horn", input: duet)
+      == CommandResult { stdout: horn, stderr: horn_summary }
   })
 }
 
@@ -42,5 +47,26 @@ test "each refusal has its message and exit code" with scenarios {
     expect run_command("latin") == refusal(1, "the notes aren't UTF-8")
     expect run_command("trio") == refusal(2, "\"trio\": no such file or folder")
     expect run_command("duet --part Tuba") == refusal(2, "there's no part named Tuba")
+  })
+}
+
+test "if one part is misread, none is printed" with scenarios {
+  OldPrograms.write.answer_next("= Horn\n2/4 (0) F#4:2 | ~F:4 G |\n")
+  OldPrograms.write.answer_next("= Pauken\n2/4 (0) r:2 | C2 |\n")
+  with_tool(() => {
+    expect run_command("duet") == refusal(
+      4,
+      "the verbose version of Pauken is wrong: read from the top, note 1 comes back wrong",
+    )
+  })
+}
+
+test "the compact version is put through the old reader too" with scenarios {
+  OldPrograms.read.answer_next(Reading { measures: [], notes: [], begins_tied: false })
+  with_tool(() => {
+    expect run_command("duet") == refusal(
+      4,
+      "the compact version of Horn is wrong: read from the top, bar 1 comes back wrong",
+    )
   })
 }

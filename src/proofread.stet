@@ -1,0 +1,95 @@
+// Puts a written part through the old reader, and compares what comes back with the notes.
+import ./music { Note }
+import ./old_programs { Reading }
+import ./score { Mark, Measure }
+
+// Only `approve` makes one of these, so holding one means that the old reader agreed with it.
+pub type Approved { pub readonly text: Text }
+
+// There's no mark if the reading began at the top of the part.
+pub data Misread { from: Mark?, fault: Fault }
+
+// Bars and notes are counted from 1, where the reading began.
+pub type Fault = unreadable(Text) | wrong_bar(Int) | wrong_note(Int) | wrong_tie | misplaced_marks
+
+pub fn Misread.message(self) -> Text {
+  place = if @from is some(mark) { "from mark {mark}" } else { "from the top" }
+  fault: Text = match @fault {
+    :unreadable(reason) => reason
+    :wrong_bar(count) => "bar {count} comes back wrong"
+    :wrong_note(count) => "note {count} comes back wrong"
+    :wrong_tie => "a tie into the first note is missing or extra"
+    :misplaced_marks => "a rehearsal mark doesn't begin its line"
+  }
+
+  "read {place}, {fault}"
+}
+
+// Reads the whole part, and then each passage by itself. A passage is read only as far as the next
+// mark, since the one that begins there needs nothing before it.
+pub fn approve(take text: Text, measures: [Measure], notes: [Note]) -> Approved {
+  expect_reading(text, none, Reading {
+    measures: copy measures,
+    notes: copy notes,
+    begins_tied: false,
+  })
+
+  expected = passages(measures, notes)
+  written = text.split_text("\n[").list()
+  if written.size != 1 + expected.size { fail Misread { from: none, fault: :misplaced_marks } }
+  for index, passage in expected {
+    expect_reading("[{written[1 + index]}", passage.measures[0].mark, passage)
+  }
+
+  Approved { text }
+}
+
+fn expect_reading(text: Str, from: Mark?, expected: Reading) {
+  reading = old_programs.read(text) catch e { fail Misread { from, fault: :unreadable(e.reason) } }
+  if reading == expected { return }
+
+  fault: Fault = if reading.measures != expected.measures {
+    :wrong_bar(1 + count_alike(reading.measures, expected.measures))
+  } else if reading.notes != expected.notes {
+    :wrong_note(1 + count_alike(reading.notes, expected.notes))
+  } else {
+    :wrong_tie
+  }
+
+  fail Misread { from, fault }
+}
+
+fn count_alike<T: Equal>(a: [T], b: [T]) -> Int {
+  var count = 0
+  while count < a.size and count < b.size and a[count] == b[count] { count += 1 }
+  count
+}
+
+// What should be read from each rehearsal mark up to the next.
+fn passages(measures: [Measure], notes: [Note]) -> List<Reading> {
+  var readings = List<Reading>(), first = 0, start = 0
+  while first < measures.size {
+    var next = first + 1
+    while next < measures.size and measures[next].mark is none { next += 1 }
+    passage = measures[first..next]
+    end = start + passage.sum(measure => measure.length())
+    if passage[0].mark is not none { readings.push(excerpt(passage, notes, start, end)) }
+    first = next
+    start = end
+  }
+
+  readings
+}
+
+fn excerpt(measures: [Measure], notes: [Note], start: Int, end: Int) -> Reading {
+  first = notes.partition_point(note => note.end() <= start)
+  heard = notes[first..notes.partition_point(note => note.start < end)]
+  Reading {
+    measures: copy measures,
+    notes: heard.map(note => {
+      from = max(note.start, start)
+      Note { pitch: note.pitch, start: from - start, length: min(note.end(), end) - from }
+    }),
+    begins_tied: heard.first() is some(note) and note.start < start,
+  }
+}
