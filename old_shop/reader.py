@@ -2,6 +2,7 @@
 
 import re
 from fractions import Fraction
+from functools import cache
 from typing import NamedTuple
 
 from .music import ACCIDENTALS, LETTERS, Bar, Note, Pitch, Time
@@ -41,6 +42,12 @@ def read(text):
     return Reading(reader.bars, reader.notes, reader.begins_tied)
 
 
+@cache
+def dotted_length(division, dots):
+    return Fraction(1, division) * (2 - Fraction(1, 2**dots))
+
+
+@cache
 def nearest_octave(letter, previous):
     def distance(octave):
         return abs(7 * (octave - previous.octave) + LETTERS.index(letter) - LETTERS.index(previous.letter))
@@ -114,7 +121,7 @@ class Reader:
 
     def read_length(self, word):
         if word["division"]:
-            self.length = Fraction(1, int(word["division"])) * (2 - Fraction(1, 2 ** len(word["dots"])))
+            self.length = dotted_length(int(word["division"]), len(word["dots"]))
         elif self.length is None:
             raise Unreadable(f"{word[0]} has no length to carry forward")
         return self.length

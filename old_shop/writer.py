@@ -54,18 +54,19 @@ def heading(bar):
     return words
 
 
+@cache
 def values(length):
-    """Yields written lengths that add up to this one, longest first."""
+    """Returns written lengths that add up to this one, longest first."""
+    written = []
     while length:
         division = next(each for each in divisors(length.denominator) if length * each >= 1)
         if length == Fraction(3, 2 * division):
-            yield f"{division}."
-            return
-        yield str(division)
+            return (*written, f"{division}.")
+        written.append(str(division))
         length -= Fraction(1, division)
+    return tuple(written)
 
 
-@cache
 def divisors(number):
     small = [each for each in range(1, isqrt(number) + 1) if number % each == 0]
     return sorted({*small, *(number // each for each in small)})
