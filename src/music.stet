@@ -59,7 +59,12 @@ pub fn Time.parse(text: Str) -> Time? {
 }
 
 pub fn Time.text(self) -> Text { "{@beats}/{@unit}" }
-pub fn Time.length(self) -> Length { @beats * (whole_note / @unit) }
+
+pub fn Time.length(self) -> Length {
+  claim result * @unit == @beats * whole_note
+
+  @beats * (whole_note / @unit)
+}
 
 // Flats count as negative sharps.
 pub data Key { sharps: Int } where -7 <= sharps <= 7

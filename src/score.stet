@@ -26,8 +26,17 @@ pub data Measure { mark: Mark? = none, time: Time, key: Key, pickup: Length? = n
 
 pub fn Measure.length(self) -> Length { @pickup else @time.length() }
 
+pub spec fn total_length(measures: [Measure]) -> Int { measures.sum(measure => measure.length()) }
+
 // As many measures as it takes to hold every note.
 pub fn Plan.measures(self) -> List<Measure> {
+  claim total_length(result) >= @end
+
+  // Only the first bar can be short, and only if there's a pickup.
+  claim every i, measure in result {
+    measure.pickup == if i == 0 { @pickup } else { none }
+  }
+
   var measures = List<Measure>(), time = @time, key = @key, now = 0, number = 1
   if @pickup is some(length) {
     measures.push(Measure { time, key, pickup: length })
@@ -35,6 +44,8 @@ pub fn Plan.measures(self) -> List<Measure> {
   }
 
   while now < @end {
+    invariant now == total_length(measures)
+
     change = @changes.get(number) else Change {}
     time = change.time else time
     key = change.key else key

@@ -13,6 +13,8 @@ pub type Writer = compact | verbose
 pub data Disagreement { part: Text, writer: Writer, misread: Misread }
 
 pub fn write_both(plan: Plan, part: Part) -> Versions {
+  require part.notes.all(note => note.end() <= plan.end)
+
   measures = plan.measures()
   compact_text = shorthand.part_text(part.name, compact.write(bars.lay_out(measures, part)))
   short = approve(compact_text, measures, part.notes) catch misread {
