@@ -1,12 +1,35 @@
 // The compact writer, which decides what can be left out.
 import ./bars { Bar, Piece }
+import ./inference {
+  Memory, after_bar, after_bars, after_sign, after_signs, bar_reads_as, last_marked, read_sign,
+  reads_as,
+}
 import ./lengths { Value }
-import ./music { Accidental, Key, Pitch, Time }
+import ./music { Accidental, Key, Letter, Octave, Pitch, Time }
 import ./shorthand { Head, Sign, WrittenBar }
 
 pub fn write(bars: [Bar]) -> List<WrittenBar> {
+  // **It reads back,** from the top and from any rehearsal mark, with nothing before it.
+  claim result.size == bars.size
+  claim reads_as(result, bars)
+  claim every start, bar in bars {
+    if bar.measure.mark is not none { reads_as(result[start..], bars[start..]) }
+  }
+
   var written = List<WrittenBar>(), known = Known {}
-  for bar in bars { written.push(known.write_bar(bar)) }
+  for at, bar in bars {
+    invariant written.size == at
+    invariant known.is_known_to(after_bars(written)) and reads_as(written, bars[..at])
+    invariant every start in 0..at {
+      if bars[start].measure.mark is not none {
+        known.is_known_to(after_bars(written[start..]))
+          and reads_as(written[start..], bars[start..at])
+      }
+    }
+
+    written.push(known.write_bar(bar))
+  }
+
   written
 }
 
@@ -19,7 +42,28 @@ type Known {
   accidentals: Map<Int, Accidental> = Map(),  // those written in this bar, by staff position
 }
 
+// A reader who started earlier may know more.
+spec fn Known.is_known_to(self, memory: Memory) -> Bool {
+  (@time is none or @time == memory.time)
+    and (@key is none or @key == memory.key)
+    and (@value is none or @value == memory.value)
+    and (@pitch is none or @pitch == memory.pitch)
+}
+
+// Nobody starts in the middle of a bar, so all readers have seen the same accidentals.
+spec fn Known.is_in_step_with(self, memory: Memory) -> Bool {
+  @is_known_to(memory) and every letter: Letter, octave: Octave {
+    @accidentals.get(7 * octave + Int(letter)) == last_marked(memory.marked, letter, octave)
+  }
+}
+
 fn Known.write_bar(edit self, bar: Bar) -> WrittenBar {
+  claim every memory: Memory {
+    if bar.measure.mark is not none or (old self).is_known_to(memory) {
+      bar_reads_as(memory, result, bar) and @is_known_to(after_bar(memory, result))
+    }
+  }
+
   measure = bar.measure
   if measure.mark is not none { self = Known {} }
   time = unless_known(edit @time, measure.time)
@@ -27,11 +71,32 @@ fn Known.write_bar(edit self, bar: Bar) -> WrittenBar {
   @accidentals = Map()
 
   var signs = List<Sign>()
-  for piece in bar.pieces { signs.push(@write_piece(piece, measure.key)) }
+  spec opening = self
+  for at, piece in bar.pieces {
+    invariant signs.size == at and @time == measure.time and @key == measure.key
+    invariant every memory: Memory {
+      if opening.is_in_step_with(memory) {
+        @is_in_step_with(after_signs(memory, signs)) and every i in 0..at {
+          read_sign(after_signs(memory, signs[..i]), signs[i]) == bar.pieces[i]
+        }
+      }
+    }
+
+    signs.push(@write_piece(piece, measure.key))
+  }
+
   WrittenBar { mark: measure.mark, time, key, is_pickup: measure.pickup is not none, signs }
 }
 
 fn Known.write_piece(edit self, piece: Piece, key: Key) -> Sign {
+  proved require @key == key
+  claim @time == old @time and @key == old @key
+  claim every memory: Memory {
+    if (old self).is_in_step_with(memory) {
+      read_sign(memory, result) == piece and @is_in_step_with(after_sign(memory, result))
+    }
+  }
+
   head: Head? = match piece.sound {
     :rest => none
     :struck(pitch) => @write_head(pitch, key, is_tied: false)

@@ -1,0 +1,102 @@
+// What a reader infers from the shorthand, as README.md gives the rules. Only claims use this. It
+// shares no inference with the compact writer, and inference.tests compares it with the old reader.
+import ./bars { Bar, Piece }
+import ./lengths { Value }
+import ./music { Accidental, Key, Letter, Octave, Pitch, Time }
+import ./shorthand { Head, Sign, WrittenBar }
+
+pub spec data Memory {
+  time: Time?,
+  key: Key?,
+  value: Value?,
+  pitch: Pitch?,
+  marked: [Pitch],  // the pitches in this bar that had an accidental written
+}
+
+pub spec fn blank() -> Memory {
+  Memory { time: none, key: none, value: none, pitch: none, marked: [] }
+}
+
+// Whether someone who has seen nothing before `written` reads it as `bars`.
+pub spec fn reads_as(written: [WrittenBar], bars: [Bar]) -> Bool {
+  written.size == bars.size
+    and every i in 0..bars.size { bar_reads_as(after_bars(written[..i]), written[i], bars[i]) }
+}
+
+pub spec fn bar_reads_as(before: Memory, written: WrittenBar, bar: Bar) -> Bool {
+  opening = open_bar(before, written)
+  opening.time == bar.measure.time
+    and opening.key == bar.measure.key
+    and written.mark == bar.measure.mark
+    and written.is_pickup == (bar.measure.pickup is not none)
+    and written.signs.size == bar.pieces.size
+    and every i in 0..bar.pieces.size {
+      read_sign(after_signs(opening, written.signs[..i]), written.signs[i]) == bar.pieces[i]
+    }
+}
+
+pub spec fn after_bars(written: [WrittenBar]) -> Memory {
+  last = written.last() else return blank()
+  after_bar(after_bars(written[..written.size - 1]), last)
+}
+
+pub spec fn after_bar(before: Memory, written: WrittenBar) -> Memory {
+  after_signs(open_bar(before, written), written.signs)
+}
+
+pub spec fn open_bar(before: Memory, written: WrittenBar) -> Memory {
+  Memory {
+    ..before,
+    time: written.time else before.time,
+    key: written.key else before.key,
+    marked: [],
+  }
+}
+
+pub spec fn after_signs(before: Memory, signs: [Sign]) -> Memory {
+  last = signs.last() else return before
+  after_sign(after_signs(before, signs[..signs.size - 1]), last)
+}
+
+pub spec fn after_sign(before: Memory, sign: Sign) -> Memory {
+  value = sign.value else before.value
+  if sign.head is some(head) and read_pitch(before, head) is some(pitch) {
+    marked = if head.accidental is none { before.marked } else { before.marked + [pitch] }
+    Memory { ..before, value, pitch, marked }
+  } else {
+    Memory { ..before, value }
+  }
+}
+
+// This is none if there's nothing to infer a missing mark from.
+pub spec fn read_sign(memory: Memory, sign: Sign) -> Piece? {
+  value = try (sign.value else memory.value)
+  head = sign.head else return Piece { sound: :rest, value }
+  pitch = try read_pitch(memory, head)
+  Piece { sound: if head.is_tied { :held(pitch) } else { :struck(pitch) }, value }
+}
+
+spec fn read_pitch(memory: Memory, head: Head) -> Pitch? {
+  octave = try (head.octave else nearest_octave(memory, head.letter))
+  accidental = try (head.accidental else inferred_accidental(memory, head, octave))
+  Pitch { letter: head.letter, accidental, octave }
+}
+
+spec fn nearest_octave(memory: Memory, letter: Letter) -> Octave? {
+  last = try memory.pitch
+  rise = Int(letter) - Int(last.letter)
+  Octave.of(
+    if rise > 3 { last.octave - 1 } else if rise < -3 { last.octave + 1 } else { last.octave }
+  )
+}
+
+spec fn inferred_accidental(memory: Memory, head: Head, octave: Octave) -> Accidental? {
+  if head.is_tied { return memory.pitch?.accidental }
+  last_marked(memory.marked, head.letter, octave) else memory.key?.accidental(head.letter)
+}
+
+pub spec fn last_marked(marked: [Pitch], letter: Letter, octave: Octave) -> Accidental? {
+  last = try marked.last()
+  if last.letter == letter and last.octave == octave { return last.accidental }
+  last_marked(marked[..marked.size - 1], letter, octave)
+}
