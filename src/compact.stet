@@ -2,7 +2,7 @@
 import ./bars { Bar, Piece }
 import ./inference {
   Memory, after_bar, after_bars, after_sign, after_signs, bar_reads_as, last_marked, read_sign,
-  reads_as,
+  reads_as, after_passage, bar_needs_its_marks, has_nothing_to_spare, needs_its_marks, restart,
 }
 import ./lengths { Value }
 import ./music { Accidental, Key, Letter, Octave, Pitch, Time }
@@ -16,10 +16,14 @@ pub fn write(bars: [Bar]) -> List<WrittenBar> {
     if bar.measure.mark is not none { reads_as(result[start..], bars[start..]) }
   }
 
+  // **It's compact.** Every length, octave and accidental that's written is needed.
+  claim has_nothing_to_spare(result)
+
   var written = List<WrittenBar>(), known = Known {}
   for at, bar in bars {
     invariant written.size == at
     invariant known.is_known_to(after_bars(written)) and reads_as(written, bars[..at])
+    invariant known.misses_nothing_in(after_passage(written)) and has_nothing_to_spare(written)
     invariant every start in 0..at {
       if bars[start].measure.mark is not none {
         known.is_known_to(after_bars(written[start..]))
@@ -50,6 +54,11 @@ spec fn Known.is_known_to(self, memory: Memory) -> Bool {
     and (@pitch is none or @pitch == memory.pitch)
 }
 
+// The reader who started at the latest mark knows no more.
+spec fn Known.misses_nothing_in(self, memory: Memory) -> Bool {
+  @time == memory.time and @key == memory.key and @value == memory.value and @pitch == memory.pitch
+}
+
 // Nobody starts in the middle of a bar, so all readers have seen the same accidentals.
 spec fn Known.is_in_step_with(self, memory: Memory) -> Bool {
   @is_known_to(memory) and every letter: Letter, octave: Octave {
@@ -61,6 +70,13 @@ fn Known.write_bar(edit self, bar: Bar) -> WrittenBar {
   claim every memory: Memory {
     if bar.measure.mark is not none or (old self).is_known_to(memory) {
       bar_reads_as(memory, result, bar) and @is_known_to(after_bar(memory, result))
+    }
+  }
+
+  claim every memory: Memory {
+    if (old self).misses_nothing_in(memory) {
+      bar_needs_its_marks(restart(memory, result.mark), result)
+        and @misses_nothing_in(after_bar(restart(memory, result.mark), result))
     }
   }
 
@@ -82,6 +98,13 @@ fn Known.write_bar(edit self, bar: Bar) -> WrittenBar {
       }
     }
 
+    invariant every memory: Memory {
+      if opening.is_in_step_with(memory) and opening.misses_nothing_in(memory) {
+        @misses_nothing_in(after_signs(memory, signs))
+          and every i in 0..at { needs_its_marks(after_signs(memory, signs[..i]), signs[i]) }
+      }
+    }
+
     signs.push(@write_piece(piece, measure.key))
   }
 
@@ -94,6 +117,12 @@ fn Known.write_piece(edit self, piece: Piece, key: Key) -> Sign {
   claim every memory: Memory {
     if (old self).is_in_step_with(memory) {
       read_sign(memory, result) == piece and @is_in_step_with(after_sign(memory, result))
+    }
+  }
+
+  claim every memory: Memory {
+    if (old self).is_in_step_with(memory) and (old self).misses_nothing_in(memory) {
+      needs_its_marks(memory, result) and @misses_nothing_in(after_sign(memory, result))
     }
   }
 

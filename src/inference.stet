@@ -3,6 +3,7 @@
 import ./bars { Bar, Piece }
 import ./lengths { Value }
 import ./music { Accidental, Key, Letter, Octave, Pitch, Time }
+import ./score { Mark }
 import ./shorthand { Head, Sign, WrittenBar }
 
 pub spec data Memory {
@@ -99,4 +100,44 @@ pub spec fn last_marked(marked: [Pitch], letter: Letter, octave: Octave) -> Acci
   last = try marked.last()
   if last.letter == letter and last.octave == octave { return last.accidental }
   last_marked(marked[..marked.size - 1], letter, octave)
+}
+
+// Whether leaving out any one length, octave or accidental would mislead a reader who started at
+// the latest rehearsal mark.
+pub spec fn has_nothing_to_spare(written: [WrittenBar]) -> Bool {
+  every i, bar in written {
+    bar_needs_its_marks(restart(after_passage(written[..i]), bar.mark), bar)
+  }
+}
+
+pub spec fn after_passage(written: [WrittenBar]) -> Memory {
+  last = written.last() else return blank()
+  after_bar(restart(after_passage(written[..written.size - 1]), last.mark), last)
+}
+
+pub spec fn restart(memory: Memory, mark: Mark?) -> Memory {
+  if mark is none { memory } else { blank() }
+}
+
+pub spec fn bar_needs_its_marks(before: Memory, written: WrittenBar) -> Bool {
+  every i, sign in written.signs {
+    needs_its_marks(after_signs(open_bar(before, written), written.signs[..i]), sign)
+  }
+}
+
+pub spec fn needs_its_marks(memory: Memory, sign: Sign) -> Bool {
+  is_same_or_misleads(memory, sign, Sign { ..sign, value: none })
+    and if sign.head is some(head) {
+      is_same_or_misleads(memory, sign, Sign { ..sign, head: Head { ..head, octave: none } })
+        and is_same_or_misleads(memory, sign, Sign {
+          ..sign,
+          head: Head { ..head, accidental: none },
+        })
+    } else {
+      true
+    }
+}
+
+spec fn is_same_or_misleads(memory: Memory, sign: Sign, shorter: Sign) -> Bool {
+  shorter == sign or read_sign(memory, shorter) != read_sign(memory, sign)
 }
