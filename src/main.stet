@@ -57,6 +57,9 @@ fn print_parts(parts: [Approved]) {
 }
 
 fn run(options: Options) {
+  // Nothing reaches standard output but parts that the old reader has approved.
+  claim never uses Stdout except [print_parts]
+
   Score { plan, parts } = read_score(options.notes)
   written = chosen_parts(parts, options.part)
       .map(part => versions.write_both(plan, part)) catch versions.Disagreement(e) {

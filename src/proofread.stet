@@ -28,6 +28,12 @@ pub fn Misread.message(self) -> Text {
 // Reads the whole part, and then each passage by itself. A passage is read only as far as the next
 // mark, since the one that begins there needs nothing before it.
 pub fn approve(take text: Text, measures: [Measure], notes: [Note]) -> Approved {
+  claim if succeeds {
+    result.text == old text and any old_programs.read(given) returned reading {
+      given == result.text and reading.notes == notes and reading.measures == measures
+    }
+  }
+
   expect_reading(text, none, Reading {
     measures: copy measures,
     notes: copy notes,
