@@ -25,7 +25,6 @@ pub fn lay_out(measures: [Measure], part: Part) -> List<Bar> {
 
   var bars = List<Bar>(), cursor = Cursor {}
   for at, measure in measures {
-    invariant bars.size == at and every i, bar in bars { bar.measure == measures[i] }
     invariant cursor.is_in(part) and cursor.now == total_length(measures[..at])
     invariant play(bars) == cursor.playback(part)
 
@@ -64,8 +63,6 @@ fn Cursor.next_bar(edit self, part: Part, measure: Measure) -> Bar {
   barline = @now + measure.length()
   var pieces = List<Piece>()
   while @now < barline {
-    invariant @is_in(part) and @now <= barline
-    invariant @now == old @now + pieces.sum(piece => piece.value.ticks)
     invariant @playback(part) == play_pieces(old @playback(part), pieces)
 
     pieces.push(@next_piece(part, barline))

@@ -98,13 +98,6 @@ fn Known.write_bar(edit self, bar: Bar) -> WrittenBar {
       }
     }
 
-    invariant every memory: Memory {
-      if opening.is_in_step_with(memory) and opening.misses_nothing_in(memory) {
-        @misses_nothing_in(after_signs(memory, signs))
-          and every i in 0..at { needs_its_marks(after_signs(memory, signs[..i]), signs[i]) }
-      }
-    }
-
     signs.push(@write_piece(piece, measure.key))
   }
 

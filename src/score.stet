@@ -44,8 +44,6 @@ pub fn Plan.measures(self) -> List<Measure> {
   }
 
   while now < @end {
-    invariant now == total_length(measures)
-
     change = @changes.get(number) else Change {}
     time = change.time else time
     key = change.key else key
