@@ -19,3 +19,19 @@ has the ones chosen here. These choices would matter most to the shop:
 3. A passage starting at a rehearsal mark reads correctly without anything before it.
 4. No octave, length or accidental is written that the reader would have inferred.
 5. A part that the old reader misreads is never printed.
+
+## Other rules
+- Notes may be listed in any order. Every part runs to the end of the bar in which the piece's last
+  note ends, and a part with no notes is all rests. A list with no notes at all is refused.
+- A start or a length has to be a multiple of 1/11,531,520 of a whole note, which covers 256th notes
+  and tuplets of up to 16. Anything else is refused, and never rounded.
+- There's no limit on a piece's length, short of about 100 billion whole notes. Every bar is written
+  out, so a wildly mistyped start can use up the machine's memory.
+- Within a bar, a length that needs several values is written longest first, without regard to beats.
+  A whole bar's rest has the bar's real length, and rests are never tied.
+- A rehearsal mark stands at a barline, begins a line, and is followed by the time and the key. Its
+  label is ASCII letters and digits, and may be used again.
+- A mark or a change after the last bar is refused. So is a part's name, or a setting, that's given
+  twice. Only one mistake is reported at a time.
+- A line of the compact version breaks between bars, to stay within 80 columns if it can.
+- If any version of any chosen part is misread, even the one that wasn't asked for, no part is printed.

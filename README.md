@@ -1,6 +1,43 @@
 # shorthand
-Writes parts in a Viennese engraving shop's shorthand. The shop's older Python programs are in
-old_shop/.
+Writes a list of notes as parts in a Viennese engraving shop's shorthand. It ties notes over
+barlines, and leaves out each octave, length and accidental that the shop's old reader will infer.
+Before it prints anything, it puts its own version and the old verbose writer's through that reader,
+and compares both with the notes. Those two older programs are in Python, in old_shop/.
+
+## Running it
+Build it with `stet build`, which needs Python 3.11 or later and a C compiler. The program is
+tmp/main, and needs the folder main.foreign beside it.
+
+    $ tmp/main samples/laendler.notes
+    = Violine
+    3/4 (1#) pickup D5:4 | G:4. F:8 E D | C#:4 D Fn |
+    [A] 3/4 (1#) ~Fn5:4 E B:12 C F# | G:2 r:4 |
+
+    = Violoncello
+    3/4 (1#) pickup r:4 | G2:2. | A:2 B:4 |
+    [A] 3/4 (1#) r:4 C3 D | G2:2 r:4 |
+    Violine: both versions read back correctly (13 notes, 1 mark); compact 104 characters, verbose 169
+    Violoncello: both versions read back correctly (6 notes, 1 mark); compact 89 characters, verbose 129
+
+The parts go to standard output, and the comparison to standard error. `--part Violine` writes just
+one part, and `--old` prints the verbose version instead. With no file, it reads standard input.
+
+It exits with 1 for a mistake in the notes, 2 for a wrong option or a file that can't be read, 3 if
+output was lost, and 4 if the old reader misread either version. Most of its time goes to the Python:
+about 20 seconds for 100,000 notes.
+
+## The list of notes
+| Line | Meaning |
+|-|-|
+| `time 3/4` | The opening time signature, which is required |
+| `key 1#` | The opening key, from `7b` to `7#`. The default is `0` |
+| `pickup 1/4` | The piece begins with a short bar of this length |
+| `bar 9 mark A`, `bar 9 time 2/4`, `bar 9 key 2b` | A rehearsal mark or a change, in every part. The first full bar is 1 |
+| `part Violine` | The notes below belong to this part |
+| `F#5 5/8 1/8` | A note's pitch, start and length. `F5` is F natural in any key |
+
+Starts and lengths are in whole notes, and starts count from the beginning of the piece, including any
+pickup. Gaps become rests, and `%` begins a comment.
 
 ## The shorthand
     = Violine
@@ -19,3 +56,24 @@ to the one before it.
 | Length | `:4` is a quarter and `:12` a triplet eighth, with up to two dots | That of the last note or rest, with its dots |
 | Octave | `0` to `9`. Middle C is `C4` | The one within a fourth of the last pitch, counting letters |
 | Accidental | `bb`, `b`, `n`, `#` or `##` | The last one written in this bar for that letter and octave, or else the key's. A tied note keeps that of the note it's tied to |
+
+## What's proved
+For any part, up to the point where its bars are turned into text:
+- Each full bar adds up exactly to its time signature. Only a pickup is short.
+- Playing the bars, with their ties, gives every note its spelling, octave, start and total length,
+  and no other note.
+- By the rules above, the compact version reads back as those bars. So does everything from any
+  rehearsal mark to the end, with nothing before it.
+- Leaving out any one more length, octave or accidental would mislead or stop a reader who started at
+  the latest mark.
+
+The proofs use those rules as src/inference.stet states them, along with the table of each key's
+sharps and flats, which is only tested. Nothing is proved about the Python.
+
+**Checked on every run:** the old reader gets the right notes and bars from both versions' text, for
+the whole part and for each passage from one mark to the next. It's proved that no part is printed
+unless its whole text has read back as the notes and bars that it was checked against.
+
+**Only tested:** reading the list of notes, putting marks and changes on the right bars, turning bars
+into text, the check of passages, the two Python programs, and that the old reader follows the same
+rules as the proofs.

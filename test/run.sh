@@ -11,3 +11,9 @@ code=0
 "$PROGRAM" notes > /dev/full 2> errors || code=$?
 test "$code" = 3
 grep -q 'the output is incomplete' errors
+
+# README.md shows what the sample prints.
+project=$(dirname "$0")/..
+sed -n '/^    \$ tmp\/main samples/,/^The parts go/s/^    //p' "$project/README.md" | tail -n +2 > shown
+"$PROGRAM" "$project/samples/laendler.notes" > printed 2>&1
+grep . printed | diff shown -
