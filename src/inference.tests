@@ -2,8 +2,10 @@
 // that the two accept the same omissions.
 import random
 import ./bars as layout
+import ./lengths { whole_note }
+import ./music { Note }
 import ./old_programs
-import ./score { Measure, Part }
+import ./score { Measure, Part, Plan }
 import ./shorthand
 import ./sketches { Omission, Sketch, without }
 
@@ -48,5 +50,55 @@ test "the rules and the old reader agree on each mark that's left out" (sketch: 
         if is_accepted and rng.below(4) > 0 { written = fewer }
       }
     }
+  }
+}
+
+data Trial { written: List<WrittenBar>, bars: List<Bar>, is_accepted: Bool }
+
+// Writes quarter notes in full, in bars of 2/4, leaves one mark off the last of them, and asks the
+// old reader.
+fn try_without(omission: Omission, pitches: [Pitch], key: Key = Key { sharps: 0 }) -> Trial {
+  quarter = whole_note / 4
+  var notes = List<Note>()
+  for at, pitch in pitches {
+    notes.push(Note { pitch, start: at * quarter, length: quarter })
+  }
+
+  part = Part { name: "Horn", notes }
+  plan = Plan { time: Time { beats: 2, unit: 4 }, key, end: pitches.size * quarter }
+  bars = layout.lay_out(plan.measures(), part)
+  last = pitches.size - 1
+  written = without(omission, bars.map(bar => in_full(bar)), last / 2, last % 2)
+  Trial { is_accepted: old_reader_accepts(written, bars, part), written, bars }
+}
+
+test "they agree on the octave of every letter after every other" {
+  first = Pitch { letter: each(Letter.all), accidental: :natural, octave: each(0, 4, 9) }
+  letter = each(Letter.all)
+  for octave in 0..=9 {
+    second = Pitch { letter, accidental: :natural, octave }
+    trial = try_without(:octave, [first, second])
+    expect trial.is_accepted == ((second.position() - first.position()).abs() <= 3)
+    claim trial.is_accepted == reads_as(trial.written, trial.bars)
+  }
+}
+
+test "they agree on the accidental of every letter in every key" {
+  (key, letter) = (Key { sharps: each(-7..=7) }, each(Letter.all))
+  for accidental in Accidental.all {
+    trial = try_without(:accidental, [Pitch { letter, accidental, octave: 4 }], key)
+    expect trial.is_accepted == (accidental == key.accidental(letter))
+    claim trial.is_accepted == reads_as(trial.written, trial.bars)
+  }
+}
+
+test "they agree on how far each written accidental reaches" {
+  pitch = Pitch { letter: each(Letter.all), accidental: each(Accidental.all), octave: 4 }
+  var melodies: List<List<Pitch>> = [[pitch, pitch, pitch], [pitch, Pitch { ..pitch, octave: 5 }]]
+  for letter in Letter.all { melodies.push([pitch, Pitch { ..pitch, letter }]) }
+  for melody in melodies {
+    trial = try_without(:accidental, melody)
+    expect trial.is_accepted == (pitch.accidental == :natural or melody == [pitch, pitch])
+    claim trial.is_accepted == reads_as(trial.written, trial.bars)
   }
 }

@@ -1,7 +1,7 @@
-// Generated pieces for tests. They use few pitches, most of them close together, so that
-// accidentals and octaves often meet.
+// Generated pieces for tests. Each has a home note on any letter, and keeps to a few pitches near
+// it for the most part, so that accidentals and octaves often meet.
 import ./lengths { whole_note }
-import ./music { Accidental, Key, Letter, Note, Pitch, Time }
+import ./music { Accidental, Key, Letter, Note, Octave, Pitch, Time }
 import ./score { Change, Part, Plan }
 import ./shorthand { WrittenBar }
 
@@ -28,30 +28,42 @@ table Meter | beats: Int | unit: Int {
 
 fn Meter.time(self) -> Time { Time { beats: @beats, unit: @unit } }
 
-table Place | letter: Letter | octave: Int {
-  f4        | :f             | 4
-  b4        | :b             | 4
-  c5        | :c             | 5
-  f5        | :f             | 5
-  c0        | :c             | 0
-  b9        | :b             | 9
+type Place = home | fourth | fifth | octave | lowest | highest | anywhere(Letter, Octave)
+
+fn Place.pitch(self, home: Letter, accidental: Accidental) -> Pitch {
+  home_position = 7 * 4 + Int(home)
+  position = match self {
+    :home => home_position
+    :fourth => home_position + 3
+    :fifth => home_position + 4
+    :octave => home_position + 7
+    :lowest => 0
+    :highest => 69
+    :anywhere(letter, octave) => 7 * octave + Int(letter)
+  }
+
+  Pitch { letter: Letter.all[position % 7], accidental, octave: position / 7 }
 }
 
 data Step { rest_before: Span?, place: Place, accidental: Accidental, span: Span }
 data BarPlan { is_marked: Bool, meter: Meter?, key: Key? }
-pub type Sketch { meter: Meter, key: Key, has_pickup: Bool, bars: List<BarPlan>, steps: Steps }
+
+pub type Sketch {
+  home: Letter,
+  meter: Meter,
+  key: Key,
+  has_pickup: Bool,
+  bars: List<BarPlan>,
+  steps: Steps,
+}
+
 type Steps = List<Step> where 1 <= it.size <= 16
 
 pub fn Sketch.compose(self) -> (Plan, Part) {
   var notes = List<Note>(), now = 0, changes = Map<Int, Change>()
   for step in @steps {
     if step.rest_before is some(span) { now += span.ticks() }
-    pitch = Pitch {
-      letter: step.place.letter,
-      accidental: step.accidental,
-      octave: step.place.octave,
-    }
-
+    pitch = step.place.pitch(@home, step.accidental)
     notes.push(Note { pitch, start: now, length: step.span.ticks() })
     now += step.span.ticks()
   }
