@@ -84,6 +84,10 @@ pub fn Key.text(self) -> Text {
 }
 
 pub fn Key.accidental(self, letter: Letter) -> Accidental {
+  // **Each key is a major scale,** and each sharp moves it up a fifth: 4 letters, or 7 semitones.
+  claim (semitones_above_c(letter, result) - 7 * @sharps).floor_mod(12)
+    == major_scale((Int(letter) - 4 * @sharps).floor_mod(7))
+
   // Flats come in the opposite order to sharps.
   if letter.place_among_sharps <= @sharps {
     :sharp
@@ -92,4 +96,13 @@ pub fn Key.accidental(self, letter: Letter) -> Accidental {
   } else {
     :natural
   }
+}
+
+// The semitones from a major scale's first note up to this one.
+spec fn major_scale(steps: Int) -> Int {
+  if steps < 3 { 2 * steps } else { 2 * steps - 1 }
+}
+
+spec fn semitones_above_c(letter: Letter, accidental: Accidental) -> Int {
+  major_scale(Int(letter)) + Int(accidental) - Int(Accidental.natural)
 }

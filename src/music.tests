@@ -30,9 +30,17 @@ fn scale(key: Str) -> Text {
 test scale {
   "0"  => "Cn Dn En Fn Gn An Bn"
   "1#" => "Cn Dn En F# Gn An Bn"
+  "2#" => "C# Dn En F# Gn An Bn"
+  "3#" => "C# Dn En F# G# An Bn"
   "4#" => "C# D# En F# G# An Bn"
+  "5#" => "C# D# En F# G# A# Bn"
+  "6#" => "C# D# E# F# G# A# Bn"
   "7#" => "C# D# E# F# G# A# B#"
   "1b" => "Cn Dn En Fn Gn An Bb"
+  "2b" => "Cn Dn Eb Fn Gn An Bb"
+  "3b" => "Cn Dn Eb Fn Gn Ab Bb"
+  "4b" => "Cn Db Eb Fn Gn Ab Bb"
   "5b" => "Cn Db Eb Fn Gb Ab Bb"
+  "6b" => "Cb Db Eb Fn Gb Ab Bb"
   "7b" => "Cb Db Eb Fb Gb Ab Bb"
 }
