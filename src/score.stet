@@ -28,11 +28,42 @@ pub fn Measure.length(self) -> Length { @pickup else @time.length() }
 
 pub spec fn total_length(measures: [Measure]) -> Int { measures.sum(measure => measure.length()) }
 
-// As many measures as it takes to hold every note.
+// The number of the bar at this index. A pickup is bar 0.
+pub spec fn Plan.bar_number(self, index: Int) -> Int {
+  if @pickup is none { index + 1 } else { index }
+}
+
+// A mark is on its own bar alone, and a time or a key lasts until a later bar changes it.
+pub spec fn Plan.mark_at(self, bar: Int) -> Mark? { @change_at(bar).mark }
+
+pub spec fn Plan.time_at(self, bar: Int) -> Time {
+  if bar < 1 { @time } else { @change_at(bar).time else @time_at(bar - 1) }
+}
+
+pub spec fn Plan.key_at(self, bar: Int) -> Key {
+  if bar < 1 { @key } else { @change_at(bar).key else @key_at(bar - 1) }
+}
+
+pub spec fn Plan.change_at(self, bar: Int) -> Change {
+  if 1 <= bar <= Int.max_value() { @changes.get(bar) else Change {} } else { Change {} }
+}
+
 pub fn Plan.measures(self) -> List<Measure> {
+  // There are as many as it takes to hold every note, and no full bar more.
   claim total_length(result) >= @end
+  claim if result.last() is some(last) and last.pickup is none {
+    total_length(result) - last.length() < @end
+  }
+
+  // **Each mark, time and key lands on the bar that the plan names.**
+  claim every i, measure in result {
+    measure.mark == @mark_at(@bar_number(i))
+      and measure.time == @time_at(@bar_number(i))
+      and measure.key == @key_at(@bar_number(i))
+  }
 
   // Only the first bar can be short, and only if there's a pickup.
+  claim if @pickup is not none { result.size > 0 }
   claim every i, measure in result {
     measure.pickup == if i == 0 { @pickup } else { none }
   }
@@ -44,6 +75,9 @@ pub fn Plan.measures(self) -> List<Measure> {
   }
 
   while now < @end {
+    invariant number == @bar_number(measures.size) and number >= 1
+    invariant time == @time_at(number - 1) and key == @key_at(number - 1)
+
     change = @changes.get(number) else Change {}
     time = change.time else time
     key = change.key else key
