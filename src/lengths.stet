@@ -1,4 +1,5 @@
 // Musical time, which is counted in ticks so that every sum is exact.
+import ./listing { ticks_in }
 
 // This is 256 × 9 × 5 × 7 × 11 × 13, which has room for 256th notes and for tuplets of up to 16.
 pub const whole_note = 11_531_520
@@ -13,13 +14,15 @@ pub type Division = Int where 1 <= it <= whole_note and whole_note % it == 0
 // Reads a number of whole notes, such as "2" or "3/8". Returns none unless that's a whole number of
 // ticks.
 pub fn parse_ticks(text: Str) -> Ticks? {
+  claim if result is some(ticks) { ticks_in(text) == ticks }
+  claim if ticks_in(text) is some(ticks) and ticks <= 1 << 60 { result is not none }
+
   (above, below) = text.cut('/')
   numerator = try above.parse_digits(10)
   denominator = if below is some(digits) { try digits.parse_digits(10) } else { 1 }
-  if denominator == 0 { return none }
-  common = numerator.gcd(denominator)
-  division = try Division.of(denominator / common)
-  Ticks.of(try (numerator / common).checked_mul(whole_note / division))
+  scaled = i128(numerator) * whole_note
+  if denominator == 0 or scaled % denominator != 0 { return none }
+  Ticks.of(try Int.of(scaled / denominator))
 }
 
 // A length that one note or rest can have on paper.

@@ -13,6 +13,8 @@ test parse_ticks {
   "99999999999999999999" => none
 }
 
+expect parse_ticks("9000000000000000000/9000000000000000000") == whole_note
+
 fn written(length: Str) -> Text {
   var left: Int = parse_ticks(length) else panic("not a length"), values = List<Text>()
   while left > 0 {

@@ -1,5 +1,6 @@
 // Pitches and signatures, with the spellings that the note list and the shorthand share.
 import ./lengths { Division, Length, Ticks, whole_note }
+import ./listing { key_in, pitch_in, time_in }
 
 pub table Letter | text: Str | place_among_sharps: Int {
   c              | "C"       | 2
@@ -26,6 +27,8 @@ pub data Pitch { letter: Letter, accidental: Accidental, octave: Octave }
 
 // Reads a pitch such as "C4", "F#5" or "Bbb3".
 pub fn Pitch.parse(text: Str) -> Pitch? {
+  claim result == pitch_in(text)
+
   letter = try Letter.all.first_where(each => text.starts_with(each.text))
   octave = try (try text.bytes.last()).to_digit(10)
   sign = try text.slice(1, text.size - 1)
@@ -51,6 +54,8 @@ pub type Beats = Int where 1 <= it <= 1 << 32
 pub data Time { beats: Beats, unit: Division }
 
 pub fn Time.parse(text: Str) -> Time? {
+  claim result == time_in(text)
+
   (beats, some(unit)) = text.cut('/') else return none
   Time {
     beats: try Beats.of(try beats.parse_digits(10)),
@@ -71,6 +76,8 @@ pub data Key { sharps: Int } where -7 <= sharps <= 7
 
 // Reads a key such as "2#", "3b" or "0".
 pub fn Key.parse(text: Str) -> Key? {
+  claim result == key_in(text)
+
   for sharps in -7..=7 {
     key = Key { sharps }
     if key.text() == text { return key }
