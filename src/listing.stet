@@ -1,7 +1,70 @@
 // What a list of notes says, as README.md describes it. Only claims use this. It shares no reading
 // with note_list.stet, nor its tables of letters and accidentals.
 import ./lengths { whole_note }
-import ./music { Accidental, Key, Letter, Pitch, Time }
+import ./music { Accidental, Key, Letter, Note, Pitch, Time }
+import ./score { Part }
+
+// What one line says.
+pub spec type Entry =
+  | blank
+  | time(Time)
+  | key(Key)
+  | pickup(Int)
+  | bar_mark(Int, [u8])
+  | bar_time(Int, Time)
+  | bar_key(Int, Key)
+  | part([u8])
+  | note(Note)
+  | unknown
+
+// The parts are the listed ones, in order, and each has just the notes that are listed under it.
+pub spec fn has_listed_notes(parts: [Part], entries: [Entry]) -> Bool {
+  parts.map(part => part.name.bytes) == part_names(entries)
+    and parts.sum(part => part.notes.size) == entries.count(entry => entry is :note(_))
+    and (every part in parts {
+      is_permutation(part.notes, notes_under(entries, part.name.bytes))
+    })
+}
+
+pub spec fn part_names(entries: [Entry]) -> [[u8]] {
+  last = entries.last() else return []
+  part_names(entries[..entries.size - 1]) + if last is :part(name) { [name] } else { [] }
+}
+
+// A note belongs to the nearest part line above it.
+pub spec fn notes_under(entries: [Entry], name: [u8]) -> [Note] {
+  claim part_names(entries).has(name) or result.size == 0
+
+  last = entries.last() else return []
+  above = entries[..entries.size - 1]
+  notes_under(above, name)
+    + if last is :note(note) and part_names(above).last() == name { [note] } else { [] }
+}
+
+pub spec fn entries_in(lines: [Str]) -> [Entry] {
+  lines.map(line => entry_in(line.bytes.cut('%').0.trim()) else :unknown)
+}
+
+pub spec fn entry_in(content: [u8]) -> Entry? {
+  match content.word_list() {
+    [] => :blank
+    ["time", time] => :time(try time_in(time))
+    ["key", key] => :key(try key_in(key))
+    ["pickup", length] => :pickup(try ticks_in(length))
+    ["bar", bar, "mark", label] => :bar_mark(try bar.parse_digits(10), label)
+    ["bar", bar, "time", time] => :bar_time(try bar.parse_digits(10), try time_in(time))
+    ["bar", bar, "key", key] => :bar_key(try bar.parse_digits(10), try key_in(key))
+    ["part", ..] => :part((try content.strip_prefix("part")).trim())
+    [pitch, start, length] => :note(try note_in(pitch, start, length))
+    else => none
+  }
+}
+
+pub spec fn note_in(pitch: [u8], start: [u8], length: [u8]) -> Note? {
+  (from, ticks) = (try ticks_in(start), try ticks_in(length))
+  if not (0 <= from <= 1 << 60 and 0 < ticks <= 1 << 60) { return none }
+  Note { pitch: try pitch_in(pitch), start: from, length: ticks }
+}
 
 pub spec fn pitch_in(word: [u8]) -> Pitch? {
   if word.size < 2 { return none }

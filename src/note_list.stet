@@ -1,5 +1,6 @@
 // Reads the list of notes that the command is given. README.md describes its lines.
 import ./lengths { Length, parse_ticks }
+import ./listing { Entry, entries_in, entry_in, has_listed_notes, note_in, notes_under, part_names }
 import ./music { Key, Note, Pitch, Time }
 import ./score { Change, Mark, Part, Plan, Score }
 
@@ -26,8 +27,18 @@ pub table Problem | message: Str {
 pub data Mistake { line: Int?, problem: Problem }
 
 pub fn parse(text: Str) -> Score {
+  spec entries = entries_in(text.lines())
+
+  // **The listed notes.** No line is passed over, and no note is lost, added, changed or moved to
+  // another part.
+  claim if succeeds {
+    not entries.has(:unknown) and has_listed_notes(result.parts, entries)
+  }
+
   var draft = Draft {}
-  for index, line in text.trim_prefix("\u{feff}").lines() {
+  for index, line in text.lines() {
+    invariant not entries[..index].has(:unknown) and draft.has_notes_of(entries[..index])
+
     (content, _) = line.cut('%')
     draft.add(content.trim(), index + 1) catch problem { fail Mistake { line: index + 1, problem } }
   }
@@ -47,7 +58,24 @@ type Draft {
 
 type Numbered<T> { line: Int, item: T }
 
+spec fn Draft.has_notes_of(self, entries: [Entry]) -> Bool {
+  @parts.entry_list().map(part => part.key.bytes) == part_names(entries)
+    and @parts.entry_list().sum(part => part.value.size)
+      == entries.count(entry => entry is :note(_))
+    and @current_part?.bytes == part_names(entries).last()
+    and every name, notes in @parts {
+      notes.map(note => note.item) == notes_under(entries, name.bytes)
+    }
+}
+
 fn Draft.add(edit self, content: Str, line: Int) {
+  proved require content.is_empty() or not content[0].is_space()
+  claim if succeeds {
+    entry_in(content) is some(entry) and entry is not :unknown and every entries: List<Entry> {
+      if (old self).has_notes_of(entries) { @has_notes_of(entries + [entry]) }
+    }
+  }
+
   match content.words().list() {
     [] => {}
     ["time", time] => set_once(edit @time, parse_time(time))
@@ -98,6 +126,8 @@ fn parse_length(text: Str) -> Length {
 }
 
 fn parse_note(pitch: Str, start: Str, length: Str) -> Note {
+  claim if succeeds { result == note_in(pitch, start, length) }
+
   Note {
     pitch: Pitch.parse(pitch) else fail Problem.bad_pitch,
     start: parse_ticks(start) else fail Problem.bad_start,
@@ -106,12 +136,27 @@ fn parse_note(pitch: Str, start: Str, length: Str) -> Note {
 }
 
 fn Draft.finish(self) -> Score {
+  claim if succeeds {
+    every entries: List<Entry> {
+      if @has_notes_of(entries) { has_listed_notes(result.parts, entries) }
+    }
+  }
+
   time = @time else fail Mistake { line: none, problem: :no_time }
   if @pickup is some(pickup) and pickup.item >= time.length() {
     fail Mistake { line: pickup.line, problem: :long_pickup }
   }
 
   parts = @parts.map((name, notes) => sorted_part(name, notes))
+  spec listed = @parts.entry_list()
+  prove every i, part in parts {
+    part.name == listed[i].key
+      and is_permutation(part.notes, listed[i].value.map(note => note.item))
+  }
+
+  prove parts.map(part => part.name.bytes) == listed.map(part => part.key.bytes)
+  prove every i, part in parts { part.notes.size == listed[i].value.size }
+  prove parts.sum(part => part.notes.size) == listed.sum(part => part.value.size)
   end = parts.filter_map(part => part.notes.last()?.end()).max()
     else fail Mistake { line: none, problem: :no_notes }
   plan = Plan {
@@ -131,8 +176,18 @@ fn Draft.finish(self) -> Score {
 }
 
 fn sorted_part(name: Str, listed: [Numbered<Note>]) -> Part {
+  claim if succeeds {
+    result.name == name
+      and result.notes.size == listed.size
+      and is_permutation(result.notes, listed.map(note => note.item))
+  }
+
   var notes = List<Note>()
-  for note in listed.sorted_by(each => each.item.start) {
+  sorted = listed.sorted_by(each => each.item.start)
+  proof permutation_map(sorted, listed, note => note.item)
+  for at, note in sorted {
+    invariant notes == sorted[..at].map(each => each.item)
+
     if notes.last() is some(before) and note.item.start < before.end() {
       fail Mistake { line: note.line, problem: :overlap }
     }
