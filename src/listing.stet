@@ -2,7 +2,7 @@
 // with note_list.stet, nor its tables of letters and accidentals.
 import ./lengths { whole_note }
 import ./music { Accidental, Key, Letter, Note, Pitch, Time }
-import ./score { Part }
+import ./score { Change, Measure, Part, Plan }
 
 // What one line says.
 pub spec type Entry =
@@ -39,6 +39,48 @@ pub spec fn notes_under(entries: [Entry], name: [u8]) -> [Note] {
   above = entries[..entries.size - 1]
   notes_under(above, name)
     + if last is :note(note) and part_names(above).last() == name { [note] } else { [] }
+}
+
+// The plan has every setting that's listed, and no others, except that the key is 0 by default.
+pub spec fn has_listed_settings(plan: Plan, entries: [Entry]) -> Bool {
+  (every entry in entries { obeys(plan, entry) })
+    and entries.has(:time(plan.time))
+    and (plan.key.sharps == 0 or entries.has(:key(plan.key)))
+    and (if plan.pickup is some(length) { entries.has(:pickup(length)) } else { true })
+    and (every bar, change in plan.changes { is_listed(bar, change, entries) })
+}
+
+spec fn obeys(plan: Plan, entry: Entry) -> Bool {
+  match entry {
+    :time(time) => plan.time == time
+    :key(key) => plan.key == key
+    :pickup(length) => plan.pickup is some(pickup) and pickup == length
+    :bar_mark(bar, label) => plan.change_at(bar).mark?.bytes == label
+    :bar_time(bar, time) => plan.change_at(bar).time == time
+    :bar_key(bar, key) => plan.change_at(bar).key == key
+    :blank | :part(_) | :note(_) | :unknown => true
+  }
+}
+
+pub spec fn is_listed(bar: Int, change: Change, entries: [Entry]) -> Bool {
+  (if change.mark is some(mark) { entries.has(:bar_mark(bar, mark.bytes)) } else { true })
+    and (if change.time is some(time) { entries.has(:bar_time(bar, time)) } else { true })
+    and (if change.key is some(key) { entries.has(:bar_key(bar, key)) } else { true })
+}
+
+// Whether the full bar that a line names is there, and shows what the line says.
+pub spec fn lands_in(measures: [Measure], entry: Entry) -> Bool {
+  match entry {
+    :bar_mark(bar, label) => full_bar(measures, bar)?.mark?.bytes == label
+    :bar_time(bar, time) => full_bar(measures, bar)?.time == time
+    :bar_key(bar, key) => full_bar(measures, bar)?.key == key
+    :blank | :time(_) | :key(_) | :pickup(_) | :part(_) | :note(_) | :unknown => true
+  }
+}
+
+spec fn full_bar(measures: [Measure], number: Int) -> Measure? {
+  index = if measures.first()?.pickup is none { number - 1 } else { number }
+  if number >= 1 and index < measures.size { measures[index] } else { none }
 }
 
 pub spec fn entries_in(lines: [Str]) -> [Entry] {

@@ -1,6 +1,9 @@
 // Reads the list of notes that the command is given. README.md describes its lines.
 import ./lengths { Length, parse_ticks }
-import ./listing { Entry, entries_in, entry_in, has_listed_notes, note_in, notes_under, part_names }
+import ./listing {
+  Entry, entries_in, entry_in, has_listed_notes, has_listed_settings, is_listed, lands_in, note_in,
+  notes_under, part_names,
+}
 import ./music { Key, Note, Pitch, Time }
 import ./score { Change, Mark, Part, Plan, Score }
 
@@ -35,9 +38,20 @@ pub fn parse(text: Str) -> Score {
     not entries.has(:unknown) and has_listed_notes(result.parts, entries)
   }
 
+  // **The listed bars.** Each mark, time and key lands on the bar that the list names, and the
+  // plan has no others.
+  claim if succeeds { has_listed_settings(result.plan, entries) }
+  claim if succeeds {
+    every entry in entries { lands_in(result.plan.measures(), entry) }
+  }
+
+  // The piece ends when its last note does.
+  claim if succeeds { result.ends_with_its_notes() }
+
   var draft = Draft {}
   for index, line in text.lines() {
     invariant not entries[..index].has(:unknown) and draft.has_notes_of(entries[..index])
+    invariant draft.has_settings_of(entries[..index])
 
     (content, _) = line.cut('%')
     draft.add(content.trim(), index + 1) catch problem { fail Mistake { line: index + 1, problem } }
@@ -68,11 +82,41 @@ spec fn Draft.has_notes_of(self, entries: [Entry]) -> Bool {
     }
 }
 
+spec fn Draft.has_settings_of(self, entries: [Entry]) -> Bool {
+  (every entry in entries { @obeys(entry) })
+    and (if @time is some(time) { entries.has(:time(time)) } else { true })
+    and (if @key is some(key) { entries.has(:key(key)) } else { true })
+    and (if @pickup is some(pickup) { entries.has(:pickup(pickup.item)) } else { true })
+    and (every bar, change in @changes { is_listed(bar, change.item, entries) })
+}
+
+spec fn Draft.obeys(self, entry: Entry) -> Bool {
+  match entry {
+    :time(time) => @time == time
+    :key(key) => @key == key
+    :pickup(length) => @pickup is some(pickup) and pickup.item == length
+    :bar_mark(bar, label) => @change_at(bar).mark?.bytes == label
+    :bar_time(bar, time) => @change_at(bar).time == time
+    :bar_key(bar, key) => @change_at(bar).key == key
+    :blank | :part(_) | :note(_) | :unknown => true
+  }
+}
+
+spec fn Draft.change_at(self, bar: Int) -> Change {
+  if 1 <= bar <= Int.max_value() { @changes.get(bar)?.item else Change {} } else { Change {} }
+}
+
 fn Draft.add(edit self, content: Str, line: Int) {
   proved require content.is_empty() or not content[0].is_space()
   claim if succeeds {
     entry_in(content) is some(entry) and entry is not :unknown and every entries: List<Entry> {
       if (old self).has_notes_of(entries) { @has_notes_of(entries + [entry]) }
+    }
+  }
+
+  claim if succeeds {
+    entry_in(content) is some(entry) and every entries: List<Entry> {
+      if (old self).has_settings_of(entries) { @has_settings_of(entries + [entry]) }
     }
   }
 
@@ -142,6 +186,20 @@ fn Draft.finish(self) -> Score {
     }
   }
 
+  claim if succeeds {
+    every entries: List<Entry> {
+      if @has_settings_of(entries) { has_listed_settings(result.plan, entries) }
+    }
+  }
+
+  claim if succeeds {
+    every entry: Entry {
+      if @obeys(entry) { lands_in(result.plan.measures(), entry) }
+    }
+  }
+
+  claim if succeeds { result.ends_with_its_notes() }
+
   time = @time else fail Mistake { line: none, problem: :no_time }
   if @pickup is some(pickup) and pickup.item >= time.length() {
     fail Mistake { line: pickup.line, problem: :long_pickup }
@@ -163,16 +221,28 @@ fn Draft.finish(self) -> Score {
     time,
     key: @key else Key { sharps: 0 },
     pickup: @pickup?.item,
-    changes: Map.of_pairs(@changes.map((number, change) => (number, change.item))),
+    changes: without_lines(@changes),
     end,
   }
 
-  last_bar = plan.measures().count(measure => measure.pickup is none)
+  measures = plan.measures()
+  last_bar = measures.count(measure => measure.pickup is none)
+  prove last_bar == plan.bar_number(measures.size - 1)
   for number, change in @changes {
     if number > last_bar { fail Mistake { line: change.line, problem: :bar_after_end } }
   }
 
+  prove every bar: Int { plan.change_at(bar) == @change_at(bar) }
+  prove every bar, _ in @changes { bar <= last_bar }
   Score { plan, parts }
+}
+
+fn without_lines(changes: Map<Int, Numbered<Change>>) -> Map<Int, Change> {
+  claim every bar: Int { result.get(bar) == changes.get(bar)?.item }
+
+  var plain = Map<Int, Change>()
+  for bar, change in changes { plain[bar] = change.item }
+  plain
 }
 
 fn sorted_part(name: Str, listed: [Numbered<Note>]) -> Part {

@@ -4,6 +4,15 @@ import ./music { Key, Note, Time }
 
 pub data Score { plan: Plan, parts: List<Part> }
 
+pub spec fn Score.ends_with_its_notes(self) -> Bool {
+  (every part in @parts {
+    every note in part.notes { note.end() <= @plan.end }
+  })
+    and any part in @parts {
+      any note in part.notes { note.end() == @plan.end }
+    }
+}
+
 pub data Part { name: Text, notes: List<Note> }
   where every i in 1..notes.size { notes[i - 1].end() <= notes[i].start }
 
