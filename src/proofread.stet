@@ -1,7 +1,11 @@
 // Puts a written part through the old reader, and compares what comes back with the notes.
+import ./lengths { whole_note }
 import ./music { Note }
-import ./old_programs { Reading }
-import ./score { Mark, Measure }
+import ./old_programs { OldPrograms, Reading }
+import ./read_back {
+  is_heard, is_passage, marked_bars, passage_was_read_back, was_read_back, whole_was_read_back,
+}
+import ./score { Mark, Measure, Part, total_length }
 
 // Only `approve` makes one of these, so holding one means that the old reader agreed with it.
 pub type Approved { pub readonly text: Text }
@@ -27,23 +31,33 @@ pub fn Misread.message(self) -> Text {
 
 // Reads the whole part, and then each passage by itself. A passage is read only as far as the next
 // mark, since the one that begins there needs nothing before it.
-pub fn approve(take text: Text, measures: [Measure], notes: [Note]) -> Approved {
+pub fn approve(take text: Text, measures: [Measure], part: Part) -> Approved {
   claim if succeeds {
-    result.text == old text and any old_programs.read(given) returned reading {
-      given == result.text and reading.notes == notes and reading.measures == measures
-    }
+    result.text == old text and was_read_back(result.text, measures, part)
   }
 
   expect_reading(text, none, Reading {
     measures: copy measures,
-    notes: copy notes,
+    notes: part.notes,
     begins_tied: false,
   })
 
-  expected = passages(measures, notes)
+  expected = passages(measures, part)
   written = text.split_text("\n[").list()
   if written.size != 1 + expected.size { fail Misread { from: none, fault: :misplaced_marks } }
+  spec marks = marked_bars(measures)
   for index, passage in expected {
+    invariant whole_was_read_back(text, measures, part)
+    invariant every i in 0..index {
+      passage_was_read_back(
+        "[".bytes + written[1 + i].bytes,
+        measures,
+        part,
+        marks[i],
+        marks.get(i + 1) else measures.size,
+      )
+    }
+
     expect_reading("[{written[1 + index]}", passage.measures[0].mark, passage)
   }
 
@@ -51,6 +65,12 @@ pub fn approve(take text: Text, measures: [Measure], notes: [Note]) -> Approved 
 }
 
 fn expect_reading(text: Str, from: Mark?, expected: Reading) {
+  claim if succeeds {
+    any OldPrograms.read(given, ticks) returned reading {
+      given == text and ticks == whole_note and reading == expected
+    }
+  }
+
   reading = old_programs.read(text) catch e { fail Misread { from, fault: :unreadable(e.reason) } }
   if reading == expected { return }
 
@@ -72,14 +92,33 @@ fn count_alike<T: Equal>(a: [T], b: [T]) -> Int {
 }
 
 // What should be read from each rehearsal mark up to the next.
-fn passages(measures: [Measure], notes: [Note]) -> List<Reading> {
+fn passages(measures: [Measure], part: Part) -> List<Reading> {
+  spec marks = marked_bars(measures)
+  claim result.size == marks.size and every i, reading in result {
+    is_passage(reading, measures, part, marks[i], marks.get(i + 1) else measures.size)
+  }
+
   var readings = List<Reading>(), first = 0, start = 0
   while first < measures.size {
+    spec done = marked_bars(measures[..first])
+
+    invariant 0 <= first <= measures.size and start == total_length(measures[..first])
+    invariant first == 0 or first == measures.size or measures[first].mark is not none
+    invariant readings.size == done.size and every i, reading in readings {
+      is_passage(reading, measures, part, done[i], done.get(i + 1) else first)
+    }
+
     var next = first + 1
-    while next < measures.size and measures[next].mark is none { next += 1 }
+    while next < measures.size and measures[next].mark is none {
+      invariant first < next <= measures.size
+      invariant marked_bars(measures[..next]) == marked_bars(measures[..first + 1])
+
+      next += 1
+    }
+
     passage = measures[first..next]
     end = start + passage.sum(measure => measure.length())
-    if passage[0].mark is not none { readings.push(excerpt(passage, notes, start, end)) }
+    if passage[0].mark is not none { readings.push(excerpt(passage, part, start, end)) }
     first = next
     start = end
   }
@@ -87,9 +126,28 @@ fn passages(measures: [Measure], notes: [Note]) -> List<Reading> {
   readings
 }
 
-fn excerpt(measures: [Measure], notes: [Note], start: Int, end: Int) -> Reading {
+fn excerpt(measures: [Measure], part: Part, start: Int, end: Int) -> Reading {
+  proved require start < end
+  claim result.measures == measures and is_heard(result, part, start, end)
+
+  notes = part.notes
   first = notes.partition_point(note => note.end() <= start)
-  heard = notes[first..notes.partition_point(note => note.start < end)]
+  next = notes.partition_point(note => note.start < end)
+  proof in_order(part)
+  prove notes.is_partitioned(note => note.end() <= start)
+  prove notes.is_partitioned(note => note.start < end)
+  prove every i, note in notes {
+    (i < first) == (note.end() <= start) and (i < next) == (note.start < end)
+  }
+
+  heard = notes[first..next]
+  prove heard == notes.filter(note => start < note.end() and note.start < end) by {
+    prove notes == notes[..first] + heard + notes[next..]
+    prove notes[..first].filter(note => start < note.end() and note.start < end) == []
+    prove notes[next..].filter(note => start < note.end() and note.start < end) == []
+    prove heard.filter(note => start < note.end() and note.start < end) == heard
+  }
+
   Reading {
     measures: copy measures,
     notes: heard.map(note => {
@@ -97,5 +155,11 @@ fn excerpt(measures: [Measure], notes: [Note], start: Int, end: Int) -> Reading 
       Note { pitch: note.pitch, start: from - start, length: min(note.end(), end) - from }
     }),
     begins_tied: heard.first() is some(note) and note.start < start,
+  }
+}
+
+proof fn in_order(part: Part) {
+  claim every j in 0..part.notes.size {
+    every i in 0..j { part.notes[i].end() <= part.notes[j].start }
   }
 }

@@ -24,7 +24,7 @@ fn verdict(piece: Str, replacement: Str) -> Text {
   expect correct.contains(piece)
   score = note_list.parse(list)
   text = correct.replace(piece, replacement)
-  _ = approve(text, score.plan.measures(), score.parts[0].notes) catch e { return e.message() }
+  _ = approve(text, score.plan.measures(), score.parts[0]) catch e { return e.message() }
   "approved"
 }
 

@@ -17,11 +17,11 @@ pub fn write_both(plan: Plan, part: Part) -> Versions {
 
   measures = plan.measures()
   compact_text = shorthand.part_text(part.name, compact.write(bars.lay_out(measures, part)))
-  short = approve(compact_text, measures, part.notes) catch misread {
+  short = approve(compact_text, measures, part) catch misread {
     fail Disagreement { part: part.name, writer: :compact, misread }
   }
 
-  long = approve(old_programs.write(plan, part), measures, part.notes) catch misread {
+  long = approve(old_programs.write(plan, part), measures, part) catch misread {
     fail Disagreement { part: part.name, writer: :verbose, misread }
   }
 

@@ -32,9 +32,7 @@ test "the old reader needs every length, octave and accidental that's written" (
       for omission in Omission.all {
         fewer = without(omission, written, index, at)
         if fewer == written { continue }
-        expect approve(shorthand.part_text("Horn", fewer), measures, part.notes) fails Misread {
-          ..,
-        }
+        expect approve(shorthand.part_text("Horn", fewer), measures, part) fails Misread { .. }
       }
     }
   }
