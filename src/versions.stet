@@ -1,8 +1,10 @@
 // Has both writers write a part, and compares their versions through the old reader.
 import ./bars
 import ./compact
-import ./old_programs
+import ./lengths { whole_note }
+import ./old_programs { OldPrograms }
 import ./proofread { Approved, Misread, approve }
+import ./read_back { was_read_back }
 import ./score { Part, Plan }
 import ./shorthand
 
@@ -14,6 +16,27 @@ pub data Disagreement { part: Text, writer: Writer, misread: Misread }
 
 pub fn write_both(plan: Plan, part: Part) -> Versions {
   require part.notes.all(note => note.end() <= plan.end)
+
+  // **Both versions are checked against this part's own notes, and the plan's bars.**
+  claim if succeeds {
+    was_read_back(result.compact.text, plan.measures(), part)
+      and was_read_back(result.verbose.text, plan.measures(), part)
+  }
+
+  // Each version is its own writer's, untouched.
+  claim if succeeds {
+    result.compact.text
+      == shorthand.part_text(part.name, compact.write(bars.lay_out(plan.measures(), part)))
+  }
+
+  claim if succeeds {
+    any OldPrograms.write(given_plan, given_part, ticks) returned text {
+      given_plan == plan
+        and given_part == part
+        and ticks == whole_note
+        and text == result.verbose.text
+    }
+  }
 
   measures = plan.measures()
   compact_text = shorthand.part_text(part.name, compact.write(bars.lay_out(measures, part)))
