@@ -7,8 +7,9 @@ import io
 import system
 import ./note_list { Mistake }
 import ./proofread { Approved }
-import ./score { Part, Score }
-import ./versions
+import ./read_back { was_read_back }
+import ./score { Part, Plan, Score }
+import ./versions { Versions }
 
 // Writes a list of notes as parts in the shop's shorthand.
 data Options {
@@ -28,7 +29,19 @@ table Cause | exit_code: u8 {
 
 type Failure { cause: Cause, message: Text }
 
+// Nothing reaches standard output but the help, and parts that `run` has had read back.
+claim never uses Stdout except [cli.read, cli.report, print_parts]
+claim never uses print_parts except [run]
+
 fn read_score(file: cli.File?) -> Score {
+  // The score is what `parse` makes of all that was read from this file.
+  claim before io.reader_or_stdin(path) { path == file?.path() }
+  claim if succeeds {
+    any io.Reader.read_all(_, _) returned bytes {
+      any note_list.parse(text) returned score { text == bytes and identical(score, result) }
+    }
+  }
+
   bytes = io.reader_or_stdin(file?.path()).read_all() catch e {
     fail Failure { cause: :bad_call, message: "{e}" }
   }
@@ -40,7 +53,14 @@ fn read_score(file: cli.File?) -> Score {
   }
 }
 
+spec fn asked_for(parts: [Part], wanted: Text?) -> [Part] {
+  parts.filter(part => wanted is none or wanted == part.name)
+}
+
 fn chosen_parts(take parts: List<Part>, wanted: Text?) -> List<Part> {
+  claim if succeeds { result == asked_for(old parts, wanted) }
+  claim fails == (wanted is not none and asked_for(old parts, wanted).size == 0)
+
   name = wanted else return parts
   parts.retain(part => part.name == name)
   if parts.is_empty() {
@@ -50,27 +70,89 @@ fn chosen_parts(take parts: List<Part>, wanted: Text?) -> List<Part> {
   parts
 }
 
+spec fn was_written(both: Versions, plan: Plan, part: Part) -> Bool {
+  any versions.write_both(given_plan, given_part) returned written {
+    identical(given_plan, plan) and given_part == part and written == both
+  }
+}
+
+fn write_parts(plan: Plan, parts: [Part]) -> List<Versions> {
+  claim if succeeds {
+    result.size == parts.size and every i, both in result {
+      was_written(both, plan, parts[i])
+        and was_read_back(both.compact.text, plan.measures(), parts[i])
+        and was_read_back(both.verbose.text, plan.measures(), parts[i])
+    }
+  }
+
+  var written = List<Versions>()
+  for at, part in parts {
+    invariant written.size == at and every i, both in written {
+      was_written(both, plan, parts[i])
+        and was_read_back(both.compact.text, plan.measures(), parts[i])
+        and was_read_back(both.verbose.text, plan.measures(), parts[i])
+    }
+
+    both = versions.write_both(plan, part) catch e {
+      fail Failure { cause: :misread, message: e.message() }
+    }
+
+    written.push(both)
+  }
+
+  written
+}
+
 fn print_parts(parts: [Approved]) {
+  claim if succeeds { io.printed() == parts.map(part => part.text).join("\n") }
+
   io.write_stdout(parts.map(part => part.text).join("\n")) catch e {
     fail Failure { cause: :lost, message: "the output is incomplete: {e}" }
   }
 }
 
 fn run(options: Options) {
-  // Nothing reaches standard output but parts that the old reader has approved.
-  claim never uses Stdout except [print_parts]
-
-  Score { plan, parts } = read_score(options.notes)
-  written = chosen_parts(parts, options.part)
-      .map(part => versions.write_both(plan, part)) catch versions.Disagreement(e) {
-    fail Failure { cause: :misread, message: e.message() }
+  // **Every chosen part is printed, once and in order, in the version that was asked for,** and
+  // only after both versions of all of them have been read back as that part's notes and bars.
+  claim read_score.calls.size <= 1 and print_parts.calls.size <= 1
+  claim if succeeds { print_parts returned _ }
+  claim before print_parts(printed) {
+    any read_score(file) returned score {
+      chosen = asked_for(score.parts, options.part)
+      file == options.notes and printed.size == chosen.size and every i, part in chosen {
+        any versions.write_both(plan, given) returned both {
+          identical(plan, score.plan)
+            and given == part
+            and printed[i] == if options.old { both.verbose } else { both.compact }
+        }
+      }
+    }
   }
 
+  // **A part that the old reader misreads is never printed.**
+  claim before print_parts(printed) {
+    any read_score(_) returned score {
+      chosen = asked_for(score.parts, options.part)
+      printed.size == chosen.size
+        and every i, part in chosen { was_read_back(printed[i].text, score.plan.measures(), part) }
+    }
+  }
+
+  Score { plan, parts } = read_score(options.notes)
+  written = write_parts(plan, chosen_parts(parts, options.part))
   print_parts(written.map(both => if options.old { both.verbose } else { both.compact }))
   for both in written { io.print_error(both.summary) }
 }
 
 fn main() -> u8 {
+  // The options are the command line's, and the exit code is 0 only if every part went out.
+  claim run.calls.size <= 1
+  claim before run(given) {
+    any cli.read<Options>(_, _, _, _, _) returned options { given == options }
+  }
+
+  claim if result == 0 { run returned _ or cli.read<Options> failed _ }
+
   options = cli.read<Options>("shorthand") catch e { return cli.report(e) }
   run(options) catch failure {
     return io.report(failure.cause.exit_code, "shorthand: {system.unquoted_line(failure.message)}")

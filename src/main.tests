@@ -70,3 +70,24 @@ test "the compact version is put through the old reader too" with scenarios {
     )
   })
 }
+
+test "a part is refused if only a passage of it is misread, whichever version is asked for"
+    with scenarios {
+  OldPrograms.write.answer_next("= Horn\n2/4 (0) F#4:2 |\n[A] 2/4 (0) ~F4:4 G |\n")
+  with_tool(() => {
+    expect run_command(each("", "--old"), input: "bar 2 mark A\n{duet}") == refusal(
+      4,
+      "the verbose version of Horn is wrong: read from mark A, before barline 1: ~F4:4 has no pitch to take its accidental from",
+    )
+  })
+}
+
+test "a part is refused if it's written with another part's notes" with scenarios {
+  OldPrograms.write.answer_next("= Pauken\n2/4 (0) F#4:2 | ~F:4 G |\n")
+  with_tool(() => {
+    expect run_command("duet --part Pauken") == refusal(
+      4,
+      "the verbose version of Pauken is wrong: read from the top, note 1 comes back wrong",
+    )
+  })
+}

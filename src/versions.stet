@@ -31,7 +31,7 @@ pub fn write_both(plan: Plan, part: Part) -> Versions {
 
   claim if succeeds {
     any OldPrograms.write(given_plan, given_part, ticks) returned text {
-      given_plan == plan
+      identical(given_plan, plan)
         and given_part == part
         and ticks == whole_note
         and text == result.verbose.text
