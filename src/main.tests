@@ -1,6 +1,7 @@
 // These tests run the real main, and the real Python, on a simulated machine.
 import server/scenarios { CommandResult, run_command, write_file }
 import ./old_programs { OldPrograms, Reading }
+import ./sketches { Sketch, compose_duet, note_list_for }
 
 const duet = """
   time 2/4
@@ -31,6 +32,27 @@ test "the old writer's version can be had instead" with scenarios {
   with_tool(() => {
     expect run_command("duet --old --part Horn").stdout
       == "= Horn\n2/4 (0) F#4:2 |\n2/4 (0) ~F#4:4 Gn4:4 |\n"
+  })
+}
+
+test "what's printed for any list reads back as its parts" (
+  first: Sketch,
+  second: Sketch,
+  seed: u64,
+) with scenarios {
+  set_time_limit(120s)
+  score = compose_duet(first, second)
+  with_tool(() => {
+    for option in ["", "--old"] {
+      ran = run_command(option, input: note_list_for(score, seed))
+      texts = ran.stdout.split_text("\n\n")
+      expect ran.exit_code == 0 and texts.size == score.parts.size
+      for at, part in score.parts {
+        expect texts[at].starts_with("= {part.name}\n")
+        expect old_programs.read(texts[at])
+          == Reading { measures: score.plan.measures(), notes: part.notes, begins_tied: false }
+      }
+    }
   })
 }
 

@@ -1,5 +1,6 @@
 import ./lengths { whole_note }
 import ./score { Measure }
+import ./sketches { Sketch, compose_duet, note_list_for }
 
 const sample = """
   % Lines may come in any order, and so may a part's notes.
@@ -37,6 +38,23 @@ test "a list may come from a Windows editor" {
   expect parse("\u{feff}" + sample.replace("\n", "\r\n")) == parse(sample)
 }
 
+// The claims on `parse` don't say that it accepts anything.
+test "a valid list is accepted, in any order" (first: Sketch, second: Sketch, seed: u64) {
+  score = compose_duet(first, second)
+  parsed = parse(note_list_for(score, seed))
+  expect parsed.parts == score.parts
+  expect parsed.plan.measures() == score.plan.measures()
+}
+
+test "a bar may be changed up to the last that any part reaches" {
+  pickup = each("", "pickup 1/4")
+  last = if pickup == "" { 3 } else { 2 }
+  list = "time 2/4\n{pickup}\npart Horn\nC4 0 1/4\npart Tuba\nC2 1 1/4\n"
+  expect parse("{list}bar {last} mark Z").plan.measures().map(bar => bar.mark else "-")
+    == ["-", "-", "Z"]
+  expect parse("{list}bar {last + 1} mark Z") fails Mistake { line: 7, problem: :bar_after_end }
+}
+
 // The problem with a line that follows a valid list of one bar.
 fn problem_with(line: Str) -> Problem? {
   _ = parse("time 2/4\nbar 1 mark A\npart Horn\nC4 0 1/4\n{line}") catch mistake {
@@ -64,6 +82,7 @@ test problem_with {
   "part Horn"      => :repeated
   "time 2/4"       => :repeated
   "bar 1 mark B"   => :repeated
+  "C4 0 1/4"       => :overlap
   "E4 0 1/4"       => :overlap
   "E4 1/8 1/4"     => :overlap
   "pickup 1/2"     => :long_pickup

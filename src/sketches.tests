@@ -1,8 +1,9 @@
 // Generated pieces for tests. Each has a home note on any letter, and keeps to a few pitches near
 // it for the most part, so that accidentals and octaves often meet.
+import random
 import ./lengths { whole_note }
 import ./music { Accidental, Key, Letter, Note, Octave, Pitch, Time }
-import ./score { Change, Part, Plan }
+import ./score { Change, Part, Plan, Score }
 import ./shorthand { WrittenBar }
 
 table Span | per_whole: Int | count: Int {
@@ -77,6 +78,58 @@ pub fn Sketch.compose(self) -> (Plan, Part) {
   var plan = Plan { time: @meter.time(), key: @key, changes, end: now }
   if @has_pickup { plan.pickup = whole_note / 8 }
   (plan, Part { name: "Horn", notes })
+}
+
+// The first sketch gives the bars, and each gives a part.
+pub fn compose_duet(first: Sketch, second: Sketch) -> Score {
+  ((plan, horn), (other_plan, other)) = (first.compose(), second.compose())
+  Score {
+    plan: Plan { ..plan, end: max(plan.end, other_plan.end) },
+    parts: [horn, Part { name: "Flöte [II]", notes: other.notes }],
+  }
+}
+
+// Writes a valid list of notes for a score. Each part's notes are shuffled, and the other lines
+// are scattered among them.
+pub fn note_list_for(score: Score, seed: u64) -> Text {
+  var lines = List<Text>(), rng = random.new(seed)
+  for part in score.parts {
+    var notes = part.notes.map(note => note_line(note))
+    rng.shuffle(edit notes)
+    lines.push("part {part.name}")
+    lines.append(notes)
+  }
+
+  for line in setting_lines(score.plan) + ["", "% C4 0 1"] {
+    lines.insert(rng.below(lines.size + 1), line)
+  }
+
+  lines.map(line => line + ["", " ", "\r", "\t% part Tuba"][rng.below(4)]).join("\n")
+}
+
+fn note_line(note: Note) -> Text {
+  Pitch { letter, accidental, octave } = note.pitch
+  sign = if accidental == :natural { "" } else { accidental.text }
+  "{letter.text}{sign}{octave} {fraction(note.start)} {fraction(note.length)}"
+}
+
+fn fraction(ticks: Int) -> Text {
+  common = ticks.gcd(whole_note)
+  if common == whole_note { "{ticks / common}" } else { "{ticks / common}/{whole_note / common}" }
+}
+
+// A sketch may have changes after its last bar, which a list may not.
+fn setting_lines(plan: Plan) -> List<Text> {
+  var lines: List<Text> = ["time {plan.time.text()}", "key {plan.key.text()}"]
+  if plan.pickup is some(length) { lines.push("pickup {fraction(length)}") }
+  for bar in 1..=plan.measures().count(measure => measure.pickup is none) {
+    change = plan.changes.get(bar) else continue
+    if change.mark is some(mark) { lines.push("bar {bar} mark {mark}") }
+    if change.time is some(time) { lines.push("bar {bar} time {time.text()}") }
+    if change.key is some(key) { lines.push("bar {bar} key {key.text()}") }
+  }
+
+  lines
 }
 
 pub type Omission = length | octave | accidental
