@@ -53,3 +53,9 @@ test "a rehearsal mark starts afresh, even at a rest or in the middle of a tie" 
 test "lines break between bars" {
   expect written("time 1/4", "C4 ".repeat(20)) == "1/4 (0) C4:4 |{" C |".repeat(16)}\nC | C | C |"
 }
+
+test "a line may be 80 columns wide, and no more" {
+  notes = "C4 ".repeat(17)
+  expect written("time 1/4, bar 1 mark Abc", notes).lines().map(line => line.size) == [80, 3]
+  expect written("time 1/4, bar 1 mark Abcd", notes).lines().map(line => line.size) == [77, 7]
+}

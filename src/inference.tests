@@ -102,3 +102,26 @@ test "they agree on how far each written accidental reaches" {
     claim trial.is_accepted == reads_as(trial.written, trial.bars)
   }
 }
+
+test "they agree on an accidental that's tied over a barline, and on the note after it" {
+  pitch = Pitch { letter: each(Letter.all), accidental: each(Accidental.all), octave: 4 }
+  quarter = whole_note / 4
+  part = Part {
+    name: "Horn",
+    notes: [
+      Note { pitch, start: 0, length: 3 * quarter },
+      Note { pitch, start: 3 * quarter, length: quarter },
+    ],
+  }
+
+  plan = Plan { time: Time { beats: 2, unit: 4 }, key: Key { sharps: 0 }, end: whole_note }
+  bars = layout.lay_out(plan.measures(), part)
+  (is_off_tie, is_off_next) = (each(false, true), each(false, true))
+  var written = bars.map(bar => in_full(bar))
+  if is_off_tie { written = without(:accidental, written, 1, 0) }
+  if is_off_next { written = without(:accidental, written, 1, 1) }
+
+  is_accepted = old_reader_accepts(written, bars, part)
+  expect is_accepted == (pitch.accidental == :natural or not (is_off_tie and is_off_next))
+  claim is_accepted == reads_as(written, bars)
+}
