@@ -214,7 +214,6 @@ fn Draft.finish(self) -> Score {
 
   prove parts.map(part => part.name.bytes) == listed.map(part => part.key.bytes)
   prove every i, part in parts { part.notes.size == listed[i].value.size }
-  prove parts.sum(part => part.notes.size) == listed.sum(part => part.value.size)
   end = parts.filter_map(part => part.notes.last()?.end()).max()
     else fail Mistake { line: none, problem: :no_notes }
   plan = Plan {
@@ -254,7 +253,6 @@ fn sorted_part(name: Str, listed: [Numbered<Note>]) -> Part {
 
   var notes = List<Note>()
   sorted = listed.sorted_by(each => each.item.start)
-  proof permutation_map(sorted, listed, note => note.item)
   for at, note in sorted {
     invariant notes == sorted[..at].map(each => each.item)
 

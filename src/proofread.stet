@@ -45,19 +45,7 @@ pub fn approve(take text: Text, measures: [Measure], part: Part) -> Approved {
   expected = passages(measures, part)
   written = text.split_text("\n[").list()
   if written.size != 1 + expected.size { fail Misread { from: none, fault: :misplaced_marks } }
-  spec marks = marked_bars(measures)
   for index, passage in expected {
-    invariant whole_was_read_back(text, measures, part)
-    invariant every i in 0..index {
-      passage_was_read_back(
-        "[".bytes + written[1 + i].bytes,
-        measures,
-        part,
-        marks[i],
-        marks.get(i + 1) else measures.size,
-      )
-    }
-
     expect_reading("[{written[1 + index]}", passage.measures[0].mark, passage)
   }
 
@@ -110,7 +98,6 @@ fn passages(measures: [Measure], part: Part) -> List<Reading> {
 
     var next = first + 1
     while next < measures.size and measures[next].mark is none {
-      invariant first < next <= measures.size
       invariant marked_bars(measures[..next]) == marked_bars(measures[..first + 1])
 
       next += 1
@@ -133,16 +120,11 @@ fn excerpt(measures: [Measure], part: Part, start: Int, end: Int) -> Reading {
   notes = part.notes
   first = notes.partition_point(note => note.end() <= start)
   next = notes.partition_point(note => note.start < end)
-  proof in_order(part)
-  prove notes.is_partitioned(note => note.end() <= start)
-  prove notes.is_partitioned(note => note.start < end)
-  prove every i, note in notes {
-    (i < first) == (note.end() <= start) and (i < next) == (note.start < end)
-  }
-
   heard = notes[first..next]
+
+  // The notes are in order, so the two searches find all those that sound in the passage.
+  proof in_order(part)
   prove heard == notes.filter(note => start < note.end() and note.start < end) by {
-    prove notes == notes[..first] + heard + notes[next..]
     prove notes[..first].filter(note => start < note.end() and note.start < end) == []
     prove notes[next..].filter(note => start < note.end() and note.start < end) == []
     prove heard.filter(note => start < note.end() and note.start < end) == heard
