@@ -19,10 +19,14 @@ has the ones chosen here. These choices would matter most to the shop:
 3. A passage starting at a rehearsal mark reads correctly without anything before it.
 4. No octave, length or accidental is written that the reader would have inferred.
 5. A part that the old reader misreads is never printed.
+6. Each rehearsal mark, time and key lands on the bar that the list names.
+7. A run that succeeds prints every chosen part, once and in order, in the version that was asked for.
 
 ## Other rules
 - Notes may be listed in any order. Every part runs to the end of the bar in which the piece's last
   note ends, and a part with no notes is all rests. A list with no notes at all is refused.
+- A line of the list ends at LF or CR LF, so a comment runs on past a lone CR. One byte order mark may
+  begin the list.
 - A start or a length has to be a multiple of 1/11,531,520 of a whole note, which covers 256th notes
   and tuplets of up to 16. Anything else is refused, and never rounded.
 - There's no limit on a piece's length, short of about 100 billion whole notes. Every bar is written

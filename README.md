@@ -58,7 +58,17 @@ to the one before it.
 | Accidental | `bb`, `b`, `n`, `#` or `##` | The last one written in this bar for that letter and octave, or else the key's. A tied note keeps that of the note it's tied to |
 
 ## What's proved
-For any part, up to the point where its bars are turned into text:
+**Reading the list.** If a list is accepted:
+- Its parts are the listed ones, in order. Each has exactly the notes listed under it, with their
+  spelling, octave, start and length. Nothing is rounded, and no line is passed over.
+- Each rehearsal mark, time and key lands on the bar that the list names. A mark is on no other bar,
+  and a time or a key lasts until a later bar changes it.
+- The bars hold every note, and there's no full bar after the last note has ended.
+
+These go by the list's lines as src/listing.stet states them. That a valid list is accepted, and that
+a faulty one gets the right message, are only tested.
+
+**Writing a part,** up to the point where its bars are turned into text:
 - Each full bar adds up exactly to its time signature. Only a pickup is short.
 - Playing the bars, with their ties, gives every note its spelling, octave, start and total length,
   and no other note.
@@ -66,14 +76,28 @@ For any part, up to the point where its bars are turned into text:
   rehearsal mark to the end, with nothing before it.
 - Leaving out any one more length, octave or accidental would mislead or stop a reader who started at
   the latest mark.
+- Each of the 15 keys has the sharps or flats of its major scale.
 
-The proofs use those rules as src/inference.stet states them, along with the table of each key's
-sharps and flats, which is only tested. Nothing is proved about the Python.
+These go by the shorthand's rules as src/inference.stet states them.
 
-**Checked on every run:** the old reader gets the right notes and bars from both versions' text, for
-the whole part and for each passage from one mark to the next. It's proved that no part is printed
-unless its whole text has read back as the notes and bars that it was checked against.
+**Printing.** The old reader's check is made on every run. What's proved is that nothing gets round it:
+- No part is printed until both versions of every chosen part have come back from the old reader as
+  that part's own notes and bars. That goes for the whole text, and for each passage from one mark to
+  the next, read by itself. src/read_back.stet says what has to come back.
+- A run that exits with 0 has printed every chosen part, once and in order, in the version that was
+  asked for, and nothing else. The one exception is a request for help.
 
-**Only tested:** reading the list of notes, putting marks and changes on the right bars, turning bars
-into text, the check of passages, the two Python programs, and that the old reader follows the same
-rules as the proofs.
+That a correct part passes the check, so that anything is printed at all, is only tested.
+
+**Checked on every run, and not proved:** that the text, as opposed to the bars behind it, has the
+right notes and bars.
+
+**Only tested:**
+- The two Python programs, and src/old_programs.py, which converts their values. Nothing is proved
+  about any Python, and the proofs about printing take its answers as the old reader's.
+- That the old reader follows the same rules as the proofs. The two are compared on every pair of
+  letters, every letter in every key, and every accidental on every letter, tied or not, and on
+  generated pieces.
+- That the text itself has no needless mark, and that the old reader gets a part right from a mark all
+  the way to the end.
+- Titles, line breaks, which values a length is split into, and the messages on standard error.

@@ -145,7 +145,8 @@ fn run(options: Options) {
 }
 
 fn main() -> u8 {
-  // The options are the command line's, and the exit code is 0 only if every part went out.
+  // The options are the command line's. The exit code is 0 only if every chosen part went out, or
+  // `cli.read` stopped to give help.
   claim run.calls.size <= 1
   claim before run(given) {
     any cli.read<Options>(_, _, _, _, _) returned options { given == options }
