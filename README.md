@@ -84,8 +84,8 @@ These go by the shorthand's rules as src/inference.stet states them.
 - No part is printed until both versions of every chosen part have come back from the old reader as
   that part's own notes and bars. That goes for the whole text, and for each passage from one mark to
   the next, read by itself. src/read_back.stet says what has to come back.
-- A run that exits with 0 has printed every chosen part, once and in order, in the version that was
-  asked for, and nothing else. The one exception is a request for help.
+- If a run gets past its options and exits with 0, it has printed every chosen part, once and in
+  order, in the version that was asked for, and nothing else.
 
 That a correct part passes the check, so that anything is printed at all, is only tested.
 

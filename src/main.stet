@@ -146,7 +146,7 @@ fn run(options: Options) {
 
 fn main() -> u8 {
   // The options are the command line's. The exit code is 0 only if every chosen part went out, or
-  // `cli.read` stopped to give help.
+  // `cli.read` stopped the run, as it does to give help.
   claim run.calls.size <= 1
   claim before run(given) {
     any cli.read<Options>(_, _, _, _, _) returned options { given == options }
