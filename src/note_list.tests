@@ -38,6 +38,10 @@ test "a list may come from a Windows editor" {
   expect parse("\u{feff}" + sample.replace("\n", "\r\n")) == parse(sample)
 }
 
+test "a comment can't hide the note that follows a lone CR" {
+  expect parse("time 2/4\npart Horn\nC4 0 1/4 % soft\rD4 1/4 1/4\n") fails Mistake { line: 3, .. }
+}
+
 // The claims on `parse` don't say that it accepts anything.
 test "a valid list is accepted, in any order" (first: Sketch, second: Sketch, seed: u64) {
   score = compose_duet(first, second)
