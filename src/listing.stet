@@ -84,7 +84,21 @@ spec fn full_bar(measures: [Measure], number: Int) -> Measure? {
 }
 
 pub spec fn entries_in(lines: [Str]) -> [Entry] {
-  lines.map(line => entry_in(line.bytes.cut('%').0.trim()) else :unknown)
+  lines.map(line => if looks_like_two_lines(line.bytes.trim()) {
+    :unknown
+  } else {
+    entry_in(line.bytes.cut('%').0.trim()) else :unknown
+  })
+}
+
+// An editor may begin a new line at any of these, even in a comment.
+spec fn looks_like_two_lines(line: [u8]) -> Bool {
+  line.contains("\r")
+    or line.contains("\x0b")
+    or line.contains("\x0c")
+    or line.contains("\u{85}")
+    or line.contains("\u{2028}")
+    or line.contains("\u{2029}")
 }
 
 pub spec fn entry_in(content: [u8]) -> Entry? {

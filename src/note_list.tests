@@ -42,6 +42,30 @@ test "a comment can't hide the note that follows a lone CR" {
   expect parse("time 2/4\npart Horn\nC4 0 1/4 % soft\rD4 1/4 1/4\n") fails Mistake { line: 3, .. }
 }
 
+fn mistake_in(list: Str) -> Mistake? {
+  _ = parse(list) catch mistake { return mistake }
+  none
+}
+
+// Unicode's line breaks, apart from LF and CR LF.
+const other_endings: List<Text> = ["\r", "\x0b", "\x0c", "\u{85}", "\u{2028}", "\u{2029}"]
+
+test "any line that ends another way is refused, with a comment or without" {
+  var lines = sample.lines().filter(line => not line.is_blank()).map(line => "{line}\n")
+  at = each(0..lines.size - 1)
+  lines[at] = lines[at].replace("\n", "{each("", " % soft")}{each(other_endings)}")
+  expect mistake_in(lines.join(""))?.line == at + 1
+}
+
+test "any other character in a comment is harmless" (char: Char) {
+  if char == '\n' or other_endings.has("{char}") { return }
+  expect parse("{sample} % {char}C4 0 1") == parse(sample)
+}
+
+test "a page break or a spare CR at either end of a line is harmless" {
+  expect parse(sample.replace("\n", each("\r\r\n", "\n\r", "\n\x0c\n", "\n\x0c"))) == parse(sample)
+}
+
 // The claims on `parse` don't say that it accepts anything.
 test "a valid list is accepted, in any order" (first: Sketch, second: Sketch, seed: u64) {
   score = compose_duet(first, second)
