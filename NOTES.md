@@ -25,8 +25,8 @@ has the ones chosen here. These choices would matter most to the shop:
 ## Other rules
 - Notes may be listed in any order. Every part runs to the end of the bar in which the piece's last
   note ends, and a part with no notes is all rests. A list with no notes at all is refused.
-- A line of the list ends at LF or CR LF, so a comment runs on past a lone CR. One byte order mark may
-  begin the list.
+- A line of the list ends at LF or CR LF. Any other line break inside a line, such as a lone CR, is
+  refused, even in a comment. One byte order mark may begin the list.
 - A start or a length has to be a multiple of 1/11,531,520 of a whole note, which covers 256th notes
   and tuplets of up to 16. Anything else is refused, and never rounded.
 - There's no limit on a piece's length, short of about 100 billion whole notes. Every bar is written

@@ -9,6 +9,7 @@ import ./score { Change, Mark, Part, Plan, Score }
 
 pub table Problem | message: Str {
   unknown_line    | "expected time, key, pickup, bar, part, or a pitch with its start and length"
+  bad_ending      | "expected each line to end with LF or CR LF, and no other kind of line break"
   bad_pitch       | "expected a pitch such as C4, F#5 or Bbb3"
   bad_start       | "expected a start in whole notes, such as 0 or 17/8, that the shorthand can write"
   bad_length      | "expected a length in whole notes, such as 1 or 3/8, that the shorthand can write"
@@ -53,11 +54,17 @@ pub fn parse(text: Str) -> Score {
     invariant not entries[..index].has(:unknown) and draft.has_notes_of(entries[..index])
     invariant draft.has_settings_of(entries[..index])
 
+    if has_line_break(line.trim()) { fail Mistake { line: index + 1, problem: :bad_ending } }
     (content, _) = line.cut('%')
     draft.add(content.trim(), index + 1) catch problem { fail Mistake { line: index + 1, problem } }
   }
 
   draft.finish()
+}
+
+// Editors differ on whether these end a line, so what follows one may or may not be in a comment.
+fn has_line_break(line: Str) -> Bool {
+  ["\r", "\x0b", "\x0c", "\u{85}", "\u{2028}", "\u{2029}"].any(ending => line.contains(ending))
 }
 
 // The lines so far. Some mistakes only show at the end, so this keeps line numbers for those.

@@ -54,7 +54,7 @@ test "any line that ends another way is refused, with a comment or without" {
   var lines = sample.lines().filter(line => not line.is_blank()).map(line => "{line}\n")
   at = each(0..lines.size - 1)
   lines[at] = lines[at].replace("\n", "{each("", " % soft")}{each(other_endings)}")
-  expect mistake_in(lines.join(""))?.line == at + 1
+  expect mistake_in(lines.join("")) == Mistake { line: at + 1, problem: :bad_ending }
 }
 
 test "any other character in a comment is harmless" (char: Char) {
