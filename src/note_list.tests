@@ -83,6 +83,10 @@ test "a bar may be changed up to the last that any part reaches" {
   expect parse("{list}bar {last + 1} mark Z") fails Mistake { line: 7, problem: :bar_after_end }
 }
 
+test "a start that has lost its slash is refused, and isn't written as a million bars of rest" {
+  expect mistake_in("time 3/4\npart Horn\nC4 1234516 1/16\nD4 0 1/4")?.line == 3
+}
+
 // The problem with a line that follows a valid list of one bar.
 fn problem_with(line: Str) -> Problem? {
   _ = parse("time 2/4\nbar 1 mark A\npart Horn\nC4 0 1/4\n{line}") catch mistake {
