@@ -5,7 +5,7 @@ import ./listing {
   notes_under, part_names,
 }
 import ./music { Key, Note, Pitch, Time }
-import ./score { Change, Mark, Part, Plan, Score }
+import ./score { Change, Mark, Part, Plan, Score, is_within_limits }
 
 pub table Problem | message: Str {
   unknown_line    | "expected time, key, pickup, bar, part, or a pitch with its start and length"
@@ -48,6 +48,9 @@ pub fn parse(text: Str) -> Score {
 
   // The piece ends when its last note does.
   claim if succeeds { result.ends_with_its_notes() }
+
+  // **No list makes endless work,** whichever of its numbers is mistyped.
+  claim if succeeds { is_within_limits(result.plan.measures()) }
 
   var draft = Draft {}
   for index, line in text.lines() {

@@ -1,6 +1,11 @@
 // A piece of music, before anything has been decided about how to write it down.
-import ./lengths { Length }
+import ./lengths { Length, whole_note }
 import ./music { Key, Note, Time }
+
+// Every bar of every part is written out, so without these one mistyped number could use up the
+// machine's memory. They're some ten times what the longest operas need.
+pub const max_bars = 100_000
+pub const max_length = 100_000 * whole_note
 
 pub data Score { plan: Plan, parts: List<Part> }
 
@@ -36,6 +41,12 @@ pub data Measure { mark: Mark? = none, time: Time, key: Key, pickup: Length? = n
 pub fn Measure.length(self) -> Length { @pickup else @time.length() }
 
 pub spec fn total_length(measures: [Measure]) -> Int { measures.sum(measure => measure.length()) }
+
+// A pickup isn't counted. The last bar is filled with rests, so it may run on past the notes.
+pub spec fn is_within_limits(measures: [Measure]) -> Bool {
+  measures.count(measure => measure.pickup is none) <= max_bars
+    and total_length(measures) <= 2 * max_length
+}
 
 // The number of the bar at this index. A pickup is bar 0.
 pub spec fn Plan.bar_number(self, index: Int) -> Int {
