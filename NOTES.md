@@ -12,6 +12,9 @@ has the ones chosen here. These choices would matter most to the shop:
   has to suit both a reader who starts there and one who started earlier.
 - **Which bars aren't full?** Here only a pickup. The last bar is filled with rests.
 - **Can a part have chords?** Here it can't. Notes that overlap are refused, so each voice needs a part.
+- **How long can a piece be?** Here 100,000 bars, and as many whole notes, so that a mistyped number
+  can't use up the machine's memory. A smaller slip, such as `178` for `17/8`, still becomes bars of
+  rest with no warning. A lower limit would catch more of those.
 
 ## Rules that must always hold
 1. Every note reads back with the same spelling, octave, start and total length, and none is added.
@@ -29,8 +32,6 @@ has the ones chosen here. These choices would matter most to the shop:
   refused, even in a comment. One byte order mark may begin the list.
 - A start or a length has to be a multiple of 1/11,531,520 of a whole note, which covers 256th notes
   and tuplets of up to 16. Anything else is refused, and never rounded.
-- There's no limit on a piece's length, short of about 100 billion whole notes. Every bar is written
-  out, so a wildly mistyped start can use up the machine's memory.
 - Within a bar, a length that needs several values is written longest first, without regard to beats.
   A whole bar's rest has the bar's real length, and rests are never tied.
 - A rehearsal mark stands at a barline, begins a line, and is followed by the time and the key. Its

@@ -37,7 +37,8 @@ about 20 seconds for 100,000 notes.
 | `F#5 5/8 1/8` | A note's pitch, start and length. `F5` is F natural in any key |
 
 Starts and lengths are in whole notes, and starts count from the beginning of the piece, including any
-pickup. Gaps become rests, and `%` begins a comment.
+pickup. Gaps become rests, and `%` begins a comment. The notes have to end within 100,000 full bars
+and 100,000 whole notes, and a bar can't have more than 100,000 beats.
 
 ## The shorthand
     = Violine
@@ -64,6 +65,7 @@ to the one before it.
 - Each rehearsal mark, time and key lands on the bar that the list names. A mark is on no other bar,
   and a time or a key lasts until a later bar changes it.
 - The bars hold every note, and there's no full bar after the last note has ended.
+- There are at most 100,000 full bars, and at most 200,000 whole notes with the last bar's rests.
 
 These go by the list's lines as src/listing.stet states them. That a valid list is accepted, and that
 a faulty one gets the right message, are only tested.

@@ -48,8 +48,8 @@ pub data Note { pitch: Pitch, start: Ticks, length: Length }
 
 pub fn Note.end(self) -> Int { @start + @length }
 
-// The upper end is only there to keep a bar's length within Ticks.
-pub type Beats = Int where 1 <= it <= 1 << 32
+// The upper end keeps one bar from being longer than a whole piece may be.
+pub type Beats = Int where 1 <= it <= 100_000
 
 pub data Time { beats: Beats, unit: Division }
 

@@ -22,6 +22,7 @@ pub table Problem | message: Str {
   no_part         | "a note needs a part line above it"
   overlap         | "this note starts before an earlier one in its part has ended"
   long_pickup     | "a pickup has to be shorter than a full bar"
+  too_long        | "this note ends more than 100,000 bars or whole notes into the piece"
   bar_after_end   | "the notes end before this bar"
   no_time         | "there's no time signature"
   no_notes        | "there are no notes"
@@ -209,6 +210,7 @@ fn Draft.finish(self) -> Score {
   }
 
   claim if succeeds { result.ends_with_its_notes() }
+  claim if succeeds { is_within_limits(result.plan.measures()) }
 
   time = @time else fail Mistake { line: none, problem: :no_time }
   if @pickup is some(pickup) and pickup.item >= time.length() {
@@ -234,6 +236,10 @@ fn Draft.finish(self) -> Score {
     end,
   }
 
+  if plan.is_too_long() {
+    fail Mistake { line: @line_of_last_note(), problem: :too_long }
+  }
+
   measures = plan.measures()
   last_bar = measures.count(measure => measure.pickup is none)
   prove last_bar == plan.bar_number(measures.size - 1)
@@ -244,6 +250,12 @@ fn Draft.finish(self) -> Score {
   prove every bar: Int { plan.change_at(bar) == @change_at(bar) }
   prove every bar, _ in @changes { bar <= last_bar }
   Score { plan, parts }
+}
+
+fn Draft.line_of_last_note(self) -> Int? {
+  @parts
+    .filter_map((_, notes) => notes.max_by(note => note.item.end()))
+    .max_by(note => note.item.end())?.line
 }
 
 fn without_lines(changes: Map<Int, Numbered<Change>>) -> Map<Int, Change> {

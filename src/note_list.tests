@@ -87,6 +87,35 @@ test "a start that has lost its slash is refused, and isn't written as a million
   expect mistake_in("time 3/4\npart Horn\nC4 1234516 1/16\nD4 0 1/4")?.line == 3
 }
 
+// The problem with a piece of one part, whose other lines are separated by commas.
+fn problem_with_piece(lines: Str) -> Problem? {
+  mistake_in("part Horn\n{lines.replace(", ", "\n")}")?.problem
+}
+
+test problem_with_piece {
+  "time 1/4, C4 0 100000/4"                 => none
+  "time 1/4, C4 0 100001/4"                 => :too_long
+  "time 1/4, pickup 1/8, C4 1/8 100000/4"   => none
+  "time 1/4, pickup 1/8, C4 1/4 100000/4"   => :too_long
+  "time 1/4, bar 2 time 2/4, C4 0 199999/4" => none
+  "time 1/4, bar 2 time 2/4, C4 0 200000/4" => :too_long
+  "time 4/2, C4 99999 1"                    => none
+  "time 4/2, C4 100000 1/256"               => :too_long
+  "time 100000/1, C4 0 1"                   => none
+  "time 100001/1, C4 0 1"                   => :bad_time
+  "time 1/4, bar 1 time 100001/1, C4 0 1"   => :bad_time
+  "time 1/11531520, C4 0 100000"            => :too_long
+  "time 3/4, C4 99000000000 99000000000"    => :too_long
+  "time 3/4, C4 99999999999 99999999999"    => :bad_start
+  "time 3/4, pickup 99000000000, C4 0 1"    => :long_pickup
+  "time 3/4, pickup 99999999999, C4 0 1"    => :bad_length
+}
+
+test "the line that's blamed for too long a piece has the note that ends last" {
+  list = "time 4/4\npart Horn\nC4 9 1\npart Tuba\nC2 1 200000\nC2 0 1\npart Pauken"
+  expect parse(list) fails Mistake { line: 5, problem: :too_long }
+}
+
 // The problem with a line that follows a valid list of one bar.
 fn problem_with(line: Str) -> Problem? {
   _ = parse("time 2/4\nbar 1 mark A\npart Horn\nC4 0 1/4\n{line}") catch mistake {

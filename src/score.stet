@@ -3,7 +3,7 @@ import ./lengths { Length, whole_note }
 import ./music { Key, Note, Time }
 
 // Every bar of every part is written out, so without these one mistyped number could use up the
-// machine's memory. They're some ten times what the longest operas need.
+// machine's memory. They're far more than any opera needs.
 pub const max_bars = 100_000
 pub const max_length = 100_000 * whole_note
 
@@ -68,9 +68,34 @@ pub spec fn Plan.change_at(self, bar: Int) -> Change {
   if 1 <= bar <= Int.max_value() { @changes.get(bar) else Change {} } else { Change {} }
 }
 
+// When this bar ends. Bar 0 is the pickup, if there is one.
+spec fn Plan.end_of_bar(self, bar: Int) -> Int {
+  if bar < 1 { @pickup else 0 } else { @end_of_bar(bar - 1) + @time_at(bar).length() }
+}
+
+// Counts the bars without making them, so it's safe to ask this of any plan.
+pub fn Plan.is_too_long(self) -> Bool {
+  claim result == (@end > max_length or every bar in 0..=max_bars { @end_of_bar(bar) < @end })
+
+  if @end > max_length { return true }
+  var time = @time, now: Int = @pickup else 0, bars = 0
+  while now < @end {
+    invariant 0 <= bars <= max_bars and time == @time_at(bars) and now == @end_of_bar(bars)
+    invariant every bar in 0..bars { @end_of_bar(bar) < @end }
+
+    if bars == max_bars { return true }
+    bars += 1
+    time = @changes.get(bars)?.time else time
+    now += time.length()
+  }
+
+  false
+}
+
 pub fn Plan.measures(self) -> List<Measure> {
   // There are as many as it takes to hold every note, and no full bar more.
   claim total_length(result) >= @end
+  claim every bar in 0..@bar_number(result.size - 1) { @end_of_bar(bar) < @end }
   claim if result.last() is some(last) and last.pickup is none {
     total_length(result) - last.length() < @end
   }
@@ -97,6 +122,8 @@ pub fn Plan.measures(self) -> List<Measure> {
   while now < @end {
     invariant number == @bar_number(measures.size) and number >= 1
     invariant time == @time_at(number - 1) and key == @key_at(number - 1)
+    invariant now == @end_of_bar(number - 1)
+    invariant every bar in 0..number - 1 { @end_of_bar(bar) < @end }
 
     change = @changes.get(number) else Change {}
     time = change.time else time

@@ -12,6 +12,10 @@ code=0
 test "$code" = 3
 grep -q 'the output is incomplete' errors
 
+# The longest piece that's allowed: 100,000 bars, and as many whole notes.
+printf 'time 4/4\npart Horn\nC4 99999 1\n' | "$PROGRAM" > parts
+test "$(grep -o '|' parts | wc -l)" -eq 100000
+
 # README.md shows what the sample prints.
 project=$(dirname "$0")/..
 sed -n '/^    \$ tmp\/main samples/,/^The parts go/s/^    //p' "$project/README.md" | tail -n +2 > shown
