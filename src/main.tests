@@ -72,6 +72,13 @@ test "each refusal has its message and exit code" with scenarios {
   })
 }
 
+test "asking for two parts is refused, so that the first isn't silently left out" with scenarios {
+  with_tool(() => {
+    expect run_command("duet --part Horn --part Pauken")
+      == refusal(2, "--part was given twice (see --help)")
+  })
+}
+
 test "if one part is misread, none is printed" with scenarios {
   OldPrograms.write.answer_next("= Horn\n2/4 (0) F#4:2 | ~F:4 G |\n")
   OldPrograms.write.answer_next("= Pauken\n2/4 (0) r:2 | C2 |\n")
