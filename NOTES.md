@@ -39,4 +39,5 @@ has the ones chosen here. These choices would matter most to the shop:
 - A mark or a change after the last bar is refused. So is a part's name, or a setting, that's given
   twice. Only one mistake is reported at a time.
 - A line of the compact version breaks between bars, to stay within 80 columns if it can.
+- A second `--part` is refused, so one run writes either one part or all of them.
 - If any version of any chosen part is misread, even the one that wasn't asked for, no part is printed.

@@ -154,7 +154,7 @@ fn main() -> u8 {
 
   claim if result == 0 { run returned _ or cli.read<Options> failed _ }
 
-  options = cli.read<Options>("shorthand") catch e { return cli.report(e) }
+  options = cli.read<Options>("shorthand", reject_repeats: true) catch e { return cli.report(e) }
   run(options) catch failure {
     return io.report(failure.cause.exit_code, "shorthand: {system.unquoted_line(failure.message)}")
   }
