@@ -15,6 +15,10 @@ has the ones chosen here. These choices would matter most to the shop:
 - **How long can a piece be?** Here 100,000 bars, and as many whole notes, so that a mistyped number
   can't use up the machine's memory. A smaller slip, such as `178` for `17/8`, still becomes bars of
   rest with no warning. A lower limit would catch more of those.
+- **May `bar 1 time` or `bar 1 key` contradict the opening one when there's no pickup?** Here it may,
+  and bar 1's wins, so the opening one is never printed. Refusing that would catch a slip.
+- **Does the shop set notes finer than a 256th, or tuplets such as 17 or 19?** Here they're refused, as
+  is a dotted 256th.
 
 ## Rules that must always hold
 1. Every note reads back with the same spelling, octave, start and total length, and none is added.
@@ -38,6 +42,7 @@ has the ones chosen here. These choices would matter most to the shop:
   label is ASCII letters and digits, and may be used again.
 - A mark or a change after the last bar is refused. So is a part's name, or a setting, that's given
   twice. Only one mistake is reported at a time.
+- Parts' names are compared byte for byte, so `Flöte` with a combining umlaut is another name.
 - A line of the compact version breaks between bars, to stay within 80 columns if it can.
 - A second `--part` is refused, so one run writes either one part or all of them.
 - If any version of any chosen part is misread, even the one that wasn't asked for, no part is printed.

@@ -100,6 +100,7 @@ right notes and bars.
 - That the old reader follows the same rules as the proofs. The two are compared on every pair of
   letters, every letter in every key, and every accidental on every letter, tied or not, and on
   generated pieces.
+- That each written length, such as `:4.`, lasts as long as the proofs count it. All of them are tried.
 - That the text itself has no needless mark, and that the old reader gets a part right from a mark all
   the way to the end.
 - Titles, line breaks, which values a length is split into, and the messages on standard error.
