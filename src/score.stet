@@ -122,8 +122,11 @@ pub fn Plan.measures(self) -> List<Measure> {
   while now < @end {
     invariant number == @bar_number(measures.size) and number >= 1
     invariant time == @time_at(number - 1) and key == @key_at(number - 1)
-    invariant now == @end_of_bar(number - 1)
+    invariant now == @end_of_bar(number - 1) and now == total_length(measures)
     invariant every bar in 0..number - 1 { @end_of_bar(bar) < @end }
+    invariant if measures.last() is some(last) and last.pickup is none {
+      now - last.length() < @end
+    }
 
     change = @changes.get(number) else Change {}
     time = change.time else time
