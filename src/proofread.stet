@@ -126,6 +126,8 @@ fn excerpt(measures: [Measure], part: Part, start: Int, end: Int) -> Reading {
   proof in_order(part)
   prove heard == notes.filter(note => start < note.end() and note.start < end) by {
     prove notes[..first].filter(note => start < note.end() and note.start < end) == []
+
+    // Just as none before `first` sounds, none from `next` on does.
     prove notes[next..].filter(note => start < note.end() and note.start < end) == []
     prove heard.filter(note => start < note.end() and note.start < end) == heard
   }
