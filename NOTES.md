@@ -55,8 +55,8 @@ The list:
 - A grouping has no spaces in it.
 - A line of the list ends at LF or CR LF. Any other line break inside a line, such as a lone CR, is
   refused, even in a comment. One byte order mark may begin the list.
-- A mark, a change or a grouping after the last bar is refused, at the first line that names that bar.
-  So is a part's name, or a setting, that's given twice. Only one mistake is reported at a time.
+- A mark, a change or a grouping after the last bar is refused. So is a part's name, or a setting,
+  that's given twice. Only one mistake is reported at a time.
 - Parts' names are compared byte for byte, so `Flöte` with a combining umlaut is another name.
 
 The command:

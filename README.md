@@ -33,12 +33,17 @@ about 20 seconds for 100,000 notes.
 | `key 1#` | The opening key, from `7b` to `7#`. The default is `0` |
 | `pickup 1/4` | The piece begins with a short bar of this length |
 | `bar 9 mark A`, `bar 9 time 2/4`, `bar 9 key 2b` | A rehearsal mark or a change, in every part. The first full bar is 1 |
+| `beats 2+2+3`, `bar 9 beats 3+2` | A grouping, for the opening time or from that bar on, in every part |
 | `part Violine` | The notes below belong to this part |
 | `F#5 5/8 1/8` | A note's pitch, start and length. `F5` is F natural in any key |
 
 Starts and lengths are in whole notes, and starts count from the beginning of the piece, including any
 pickup. Gaps become rests, and `%` begins a comment. The notes have to end within 100,000 full bars
-and 100,000 whole notes, and a bar can't have more than 100,000 beats.
+and 100,000 whole notes, and a time signature's top number can't be more than 100,000.
+
+A grouping says how many units each beat has. It's one or more whole numbers above 0, which add up to
+the top number in force there. It lasts until a later bar has a `beats` or `time` line, even one that
+repeats the time, and bar 1 is later than the opening. It's never printed.
 
 ## The shorthand
     = Violine

@@ -10,9 +10,11 @@ pub spec type Entry =
   | time(Time)
   | key(Key)
   | pickup(Int)
+  | beats([Int])
   | bar_mark(Int, [u8])
   | bar_time(Int, Time)
   | bar_key(Int, Key)
+  | bar_beats(Int, [Int])
   | part([u8])
   | note(Note)
   | unknown
@@ -48,6 +50,7 @@ pub spec fn has_listed_settings(plan: Plan, entries: [Entry]) -> Bool {
     and (plan.key.sharps == 0 or entries.has(:key(plan.key)))
     and (if plan.pickup is some(length) { entries.has(:pickup(length)) } else { true })
     and (every bar, change in plan.changes { is_listed(bar, change, entries) })
+    and (every bar, grouping in plan.groupings { entries.has(grouping_entry(bar, grouping)) })
 }
 
 spec fn obeys(plan: Plan, entry: Entry) -> Bool {
@@ -55,6 +58,8 @@ spec fn obeys(plan: Plan, entry: Entry) -> Bool {
     :time(time) => plan.time == time
     :key(key) => plan.key == key
     :pickup(length) => plan.pickup is some(pickup) and pickup == length
+    :beats(units) => plan.has_grouping(0, units)
+    :bar_beats(bar, units) => bar >= 1 and plan.has_grouping(bar, units)
     :bar_mark(bar, label) => plan.change_at(bar).mark?.bytes == label
     :bar_time(bar, time) => plan.change_at(bar).time == time
     :bar_key(bar, key) => plan.change_at(bar).key == key
@@ -68,13 +73,19 @@ pub spec fn is_listed(bar: Int, change: Change, entries: [Entry]) -> Bool {
     and (if change.key is some(key) { entries.has(:bar_key(bar, key)) } else { true })
 }
 
+pub spec fn grouping_entry(bar: Int, units: [Int]) -> Entry {
+  if bar == 0 { :beats(units) } else { :bar_beats(bar, units) }
+}
+
 // Whether the full bar that a line names is there, and shows what the line says.
 pub spec fn lands_in(measures: [Measure], entry: Entry) -> Bool {
   match entry {
     :bar_mark(bar, label) => full_bar(measures, bar)?.mark?.bytes == label
     :bar_time(bar, time) => full_bar(measures, bar)?.time == time
     :bar_key(bar, key) => full_bar(measures, bar)?.key == key
-    :blank | :time(_) | :key(_) | :pickup(_) | :part(_) | :note(_) | :unknown => true
+    :bar_beats(bar, units) =>
+      full_bar(measures, bar) is some(full) and units.sum() == full.time.beats
+    :blank | :time(_) | :key(_) | :pickup(_) | :beats(_) | :part(_) | :note(_) | :unknown => true
   }
 }
 
@@ -107,9 +118,11 @@ pub spec fn entry_in(content: [u8]) -> Entry? {
     ["time", time] => :time(try time_in(time))
     ["key", key] => :key(try key_in(key))
     ["pickup", length] => :pickup(try ticks_in(length))
+    ["beats", units] => :beats(try grouping_in(units))
     ["bar", bar, "mark", label] => :bar_mark(try bar.parse_digits(10), label)
     ["bar", bar, "time", time] => :bar_time(try bar.parse_digits(10), try time_in(time))
     ["bar", bar, "key", key] => :bar_key(try bar.parse_digits(10), try key_in(key))
+    ["bar", bar, "beats", units] => :bar_beats(try bar.parse_digits(10), try grouping_in(units))
     ["part", ..] => :part((try content.strip_prefix("part")).trim())
     [pitch, start, length] => :note(try note_in(pitch, start, length))
     else => none
@@ -171,6 +184,11 @@ pub spec fn time_in(word: [u8]) -> Time? {
   (beats, unit) = (try above.parse_digits(10), try below.parse_digits(10))
   if beats < 1 or beats > 100_000 or unit < 1 or whole_note % unit != 0 { return none }
   Time { beats, unit }
+}
+
+pub spec fn grouping_in(word: [u8]) -> [Int]? {
+  units = word.parts('+').map(digits => digits.parse_digits(10) else 0)
+  if units.has(0) { none } else { units }
 }
 
 pub spec fn key_in(word: [u8]) -> Key? {

@@ -1,6 +1,6 @@
 // Pitches and signatures, with the spellings that the note list and the shorthand share.
 import ./lengths { Division, Length, Ticks, whole_note }
-import ./listing { key_in, pitch_in, time_in }
+import ./listing { grouping_in, key_in, pitch_in, time_in }
 
 pub table Letter | text: Str | place_among_sharps: Int {
   c              | "C"       | 2
@@ -69,6 +69,18 @@ pub fn Time.length(self) -> Length {
   claim result * @unit == @beats * whole_note
 
   @beats * (whole_note / @unit)
+}
+
+// How many of a time signature's units each beat of a bar has.
+pub type Grouping = List<Beats>
+
+// Reads a grouping such as "2+2+3".
+pub fn parse_grouping(text: Str) -> Grouping? {
+  claim if result is some(grouping) { grouping_in(text) is some(units) and units == grouping }
+
+  var grouping = List<Beats>()
+  for digits in text.split('+') { grouping.push(try Beats.of(try digits.parse_digits(10))) }
+  grouping
 }
 
 // Flats count as negative sharps.

@@ -19,6 +19,18 @@ test Time.parse {
   "3"    => none
 }
 
+test parse_grouping {
+  "2+2+3"                 => [2, 2, 3]
+  "12"                    => [12]
+  "2+0"                   => none
+  "2+"                    => none
+  "+2"                    => none
+  "2++2"                  => none
+  "5+-1"                  => none
+  "1.5+2.5"               => none
+  "9223372036854775807+1" => none
+}
+
 expect Time { beats: 6, unit: 8 }.length() == 3 * whole_note / 4
 expect Key.parse("8#") is none
 

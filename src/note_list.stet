@@ -1,20 +1,21 @@
 // Reads the list of notes that the command is given. README.md describes its lines.
 import ./lengths { Length, parse_ticks }
 import ./listing {
-  Entry, entries_in, entry_in, has_listed_notes, has_listed_settings, is_listed, lands_in, note_in,
-  notes_under, part_names,
+  Entry, entries_in, entry_in, grouping_entry, has_listed_notes, has_listed_settings, is_listed,
+  lands_in, note_in, notes_under, part_names,
 }
-import ./music { Key, Note, Pitch, Time }
+import ./music { Grouping, Key, Note, Pitch, Time, parse_grouping }
 import ./score { Change, Mark, Part, Plan, Score, is_within_limits }
 
 pub table Problem | message: Str {
-  unknown_line    | "expected time, key, pickup, bar, part, or a pitch with its start and length"
+  unknown_line    | "expected time, key, pickup, beats, bar, part, or a pitch with its start and length"
   bad_ending      | "expected each line to end with LF or CR LF, and no other kind of line break"
   bad_pitch       | "expected a pitch such as C4, F#5 or Bbb3"
   bad_start       | "expected a start in whole notes, such as 0 or 17/8, that the shorthand can write"
   bad_length      | "expected a length in whole notes, such as 1 or 3/8, that the shorthand can write"
   bad_time        | "expected a time signature such as 3/4"
   bad_key         | "expected a key from 7b through 0 to 7#"
+  bad_grouping    | "expected a grouping such as 2+2+3, of whole numbers from 1 to 100,000"
   bad_bar         | "expected a bar number from 1 up"
   bad_mark        | "a rehearsal mark is made of ASCII letters and digits"
   bad_name        | "a part needs a name, with no control characters"
@@ -22,6 +23,7 @@ pub table Problem | message: Str {
   no_part         | "a note needs a part line above it"
   overlap         | "this note starts before an earlier one in its part has ended"
   long_pickup     | "a pickup has to be shorter than a full bar"
+  wrong_sum       | "a grouping has to add up to the top number of its time signature"
   too_long        | "this note ends more than 100,000 bars or whole notes into the piece"
   bar_after_end   | "the notes end before this bar"
   no_time         | "there's no time signature"
@@ -40,8 +42,8 @@ pub fn parse(text: Str) -> Score {
     not entries.has(:unknown) and has_listed_notes(result.parts, entries)
   }
 
-  // **The listed bars.** Each mark, time and key lands on the bar that the list names, and the
-  // plan has no others.
+  // **The listed bars.** Each mark, time, key and grouping lands on the bar that the list names,
+  // and the plan has no others.
   claim if succeeds { has_listed_settings(result.plan, entries) }
   claim if succeeds {
     every entry in entries { lands_in(result.plan.measures(), entry) }
@@ -77,6 +79,7 @@ type Draft {
   key: Key? = none,
   pickup: Numbered<Length>? = none,
   changes: Map<Int, Numbered<Change>> = Map(),
+  groupings: Map<Int, Numbered<Grouping>> = Map(),
   parts: Map<Text, List<Numbered<Note>>> = Map(),
   current_part: Text? = none,
 }
@@ -99,6 +102,7 @@ spec fn Draft.has_settings_of(self, entries: [Entry]) -> Bool {
     and (if @key is some(key) { entries.has(:key(key)) } else { true })
     and (if @pickup is some(pickup) { entries.has(:pickup(pickup.item)) } else { true })
     and (every bar, change in @changes { is_listed(bar, change.item, entries) })
+    and (every bar, grouping in @groupings { entries.has(grouping_entry(bar, grouping.item)) })
 }
 
 spec fn Draft.obeys(self, entry: Entry) -> Bool {
@@ -106,6 +110,8 @@ spec fn Draft.obeys(self, entry: Entry) -> Bool {
     :time(time) => @time == time
     :key(key) => @key == key
     :pickup(length) => @pickup is some(pickup) and pickup.item == length
+    :beats(units) => @has_grouping(0, units)
+    :bar_beats(bar, units) => bar >= 1 and @has_grouping(bar, units)
     :bar_mark(bar, label) => @change_at(bar).mark?.bytes == label
     :bar_time(bar, time) => @change_at(bar).time == time
     :bar_key(bar, key) => @change_at(bar).key == key
@@ -115,6 +121,10 @@ spec fn Draft.obeys(self, entry: Entry) -> Bool {
 
 spec fn Draft.change_at(self, bar: Int) -> Change {
   if 1 <= bar <= Int.max_value() { @changes.get(bar)?.item else Change {} } else { Change {} }
+}
+
+spec fn Draft.has_grouping(self, bar: Int, units: [Int]) -> Bool {
+  0 <= bar <= Int.max_value() and @groupings.get(bar) is some(grouping) and grouping.item == units
 }
 
 fn Draft.add(edit self, content: Str, line: Int) {
@@ -136,23 +146,29 @@ fn Draft.add(edit self, content: Str, line: Int) {
     ["time", time] => set_once(edit @time, parse_time(time))
     ["key", key] => set_once(edit @key, parse_key(key))
     ["pickup", length] => set_once(edit @pickup, Numbered { line, item: parse_length(length) })
-    ["bar", number, what, value] => @add_change(number, what, value, line)
+    ["beats", units] => @add_grouping(0, units, line)
+    ["bar", number, "beats", units] => @add_grouping(parse_bar(number), units, line)
+    ["bar", number, what, value] => @add_change(parse_bar(number), what, value, line)
     ["part", ..] => @begin_part(content.trim_prefix("part").trim())
     [pitch, start, length] => @add_note(parse_note(pitch, start, length), line)
     else => fail Problem.unknown_line
   }
 }
 
-fn Draft.add_change(edit self, bar: Str, what: Str, value: Str, line: Int) {
-  number = bar.parse_digits(10) else fail Problem.bad_bar
-  if number < 1 { fail Problem.bad_bar }
-  edit change = @changes.get_or_insert(number, Numbered { line, item: Change {} }).item
+fn Draft.add_change(edit self, bar: Int, what: Str, value: Str, line: Int) {
+  edit change = @changes.get_or_insert(bar, Numbered { line, item: Change {} }).item
   match what {
     "mark" => set_once(edit change.mark, Mark.of(value) else fail Problem.bad_mark)
     "time" => set_once(edit change.time, parse_time(value))
     "key" => set_once(edit change.key, parse_key(value))
     else => fail Problem.unknown_line
   }
+}
+
+fn Draft.add_grouping(edit self, bar: Int, units: Str, line: Int) {
+  grouping = parse_grouping(units) else fail Problem.bad_grouping
+  if @groupings.has(bar) { fail Problem.repeated }
+  @groupings[bar] = Numbered { line, item: grouping }
 }
 
 fn Draft.begin_part(edit self, name: Str) {
@@ -174,6 +190,12 @@ fn set_once<T>(edit setting: T?, take value: T) {
 
 fn parse_time(text: Str) -> Time { Time.parse(text) else fail Problem.bad_time }
 fn parse_key(text: Str) -> Key { Key.parse(text) else fail Problem.bad_key }
+
+fn parse_bar(text: Str) -> Int {
+  number = text.parse_digits(10) else fail Problem.bad_bar
+  if number < 1 { fail Problem.bad_bar }
+  number
+}
 
 fn parse_length(text: Str) -> Length {
   ticks = parse_ticks(text) else fail Problem.bad_length
@@ -233,6 +255,7 @@ fn Draft.finish(self) -> Score {
     key: @key else Key { sharps: 0 },
     pickup: @pickup?.item,
     changes: without_lines(@changes),
+    groupings: without_lines(@groupings),
     end,
   }
 
@@ -247,6 +270,17 @@ fn Draft.finish(self) -> Score {
     if number > last_bar { fail Mistake { line: change.line, problem: :bar_after_end } }
   }
 
+  for number, grouping in @groupings {
+    if number > last_bar {
+      fail Mistake { line: grouping.line, problem: :bar_after_end }
+    }
+
+    in_force = if number == 0 { time } else { measures[measures.size - last_bar + number - 1].time }
+    if grouping.item.sum() != in_force.beats {
+      fail Mistake { line: grouping.line, problem: :wrong_sum }
+    }
+  }
+
   prove every bar: Int { plan.change_at(bar) == @change_at(bar) }
   prove every bar, _ in @changes { bar <= last_bar }
   Score { plan, parts }
@@ -258,11 +292,11 @@ fn Draft.line_of_last_note(self) -> Int? {
     .max_by(note => note.item.end())?.line
 }
 
-fn without_lines(changes: Map<Int, Numbered<Change>>) -> Map<Int, Change> {
-  claim every bar: Int { result.get(bar) == changes.get(bar)?.item }
+fn without_lines<T: Equal + Copy + Owned>(settings: Map<Int, Numbered<T>>) -> Map<Int, T> {
+  claim every bar: Int { result.get(bar) == settings.get(bar)?.item }
 
-  var plain = Map<Int, Change>()
-  for bar, change in changes { plain[bar] = change.item }
+  var plain = Map<Int, T>()
+  for bar, setting in settings { plain[bar] = setting.item }
   plain
 }
 

@@ -10,6 +10,8 @@ const sample = """
   pickup 1/4
   bar 2 time 2/4
   bar 3 key 0
+  beats 2+1
+  bar 3 beats 2
 
   part Flöte  I  % The rest of the line is the name.
   Bb4 1 3/4
@@ -24,6 +26,8 @@ test "a list with every kind of line" {
   expect score.parts[0].notes.map(note => (note.pitch.letter.text, note.start, note.length))
     == [("C", 0, quarter), ("B", 4 * quarter, 3 * quarter)]
   expect score.parts[1].notes.is_empty()
+
+  expect score.plan.groupings.get(0) == [2, 1] and score.plan.groupings.get(3) == [2]
 
   (waltz, march) = (Time { beats: 3, unit: 4 }, Time { beats: 2, unit: 4 })
   expect score.plan.measures() == [
@@ -148,6 +152,35 @@ test problem_with {
   "E4 1/8 1/4"     => :overlap
   "pickup 1/2"     => :long_pickup
   "bar 2 mark B"   => :bar_after_end
+}
+
+// The mistake in a list of these lines, which are separated by commas, and a note in bar 3.
+fn grouping_mistake(lines: Str) -> Text {
+  mistake = mistake_in("{lines.replace(", ", "\n")}\npart Horn\nC4 0 2") else return "none"
+  "{mistake.problem.name} in line {mistake.line else panic("a line is to blame")}"
+}
+
+test grouping_mistake {
+  "beats 2+2+3, time 7/8, bar 3 beats 7"                    => "none"
+  "time 7/8, bar 3 beats 3+2, bar 2 time 5/8"               => "none"
+  "time 7/8, beats 3+4, bar 1 beats 4+3"                    => "none"
+  "time 7/8, beats 3+4, bar 1 time 6/8"                     => "none"
+  "time 7/8, pickup 1/8, bar 2 time 9/8, bar 1 beats 3+4"   => "none"
+  "time 7/8, pickup 1/8, bar 2 time 9/8, bar 2 beats 3+4"   => "wrong_sum in line 4"
+  "time 7/8, beats 2+2+2"                                   => "wrong_sum in line 2"
+  "time 7/8, beats 4+4"                                     => "wrong_sum in line 2"
+  "time 7/8, beats 3+3, bar 1 time 6/8"                     => "wrong_sum in line 2"
+  "time 7/8, bar 2 time 5/8, bar 2 beats 2+2+3"             => "wrong_sum in line 3"
+  "time 7/8, bar 2 time 5/8, bar 3 mark A, bar 3 beats 3+4" => "wrong_sum in line 4"
+  "time 7/8, beats 7+0"                                     => "bad_grouping in line 2"
+  "time 7/8, bar 1 beats three"                             => "bad_grouping in line 2"
+  "time 7/8, beats"                                         => "unknown_line in line 2"
+  "time 7/8, beats 3 + 4"                                   => "unknown_line in line 2"
+  "time 7/8, bar 0 beats 3+4"                               => "bad_bar in line 2"
+  "time 7/8, beats 3+4, beats 3+4"                          => "repeated in line 3"
+  "time 7/8, bar 2 beats 3+4, bar 2 beats 4+3"              => "repeated in line 3"
+  "time 7/8, bar 4 beats 3+4"                               => "bar_after_end in line 2"
+  "time 7/8, pickup 1/4, bar 3 beats 3+4"                   => "bar_after_end in line 3"
 }
 
 expect parse("time 2/4\nC4 0 1") fails Mistake { line: 2, problem: :no_part }

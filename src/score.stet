@@ -1,6 +1,6 @@
 // A piece of music, before anything has been decided about how to write it down.
 import ./lengths { Length, whole_note }
-import ./music { Key, Note, Time }
+import ./music { Grouping, Key, Note, Time }
 
 // Every bar of every part is written out, so without these one mistyped number could use up the
 // machine's memory. They're far more than any opera needs.
@@ -26,8 +26,9 @@ pub data Plan {
   time: Time,
   key: Key,
   pickup: Length? = none,
-  changes: Map<Int, Change> = Map(),  // by bar number, where the first full bar is 1
-  end: Int,                           // when the last note of any part ends
+  changes: Map<Int, Change> = Map(),      // by bar number, where the first full bar is 1
+  groupings: Map<Int, Grouping> = Map(),  // by bar number too, where the opening one is at 0
+  end: Int,                               // when the last note of any part ends
 }
 
 pub data Change { mark: Mark? = none, time: Time? = none, key: Key? = none }
@@ -66,6 +67,11 @@ pub spec fn Plan.key_at(self, bar: Int) -> Key {
 
 pub spec fn Plan.change_at(self, bar: Int) -> Change {
   if 1 <= bar <= Int.max_value() { @changes.get(bar) else Change {} } else { Change {} }
+}
+
+// Whether the list gives this grouping at this bar.
+pub spec fn Plan.has_grouping(self, bar: Int, units: [Int]) -> Bool {
+  0 <= bar <= Int.max_value() and @groupings.get(bar) is some(grouping) and grouping == units
 }
 
 // When this bar ends. Bar 0 is the pickup, if there is one.
