@@ -65,10 +65,12 @@ pub fn Time.parse(text: Str) -> Time? {
 
 pub fn Time.text(self) -> Text { "{@beats}/{@unit}" }
 
+pub fn Time.unit_length(self) -> Length { whole_note / @unit }
+
 pub fn Time.length(self) -> Length {
   claim result * @unit == @beats * whole_note
 
-  @beats * (whole_note / @unit)
+  @beats * @unit_length()
 }
 
 // How many of a time signature's units each beat of a bar has.
