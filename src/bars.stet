@@ -1,12 +1,15 @@
 // Lays a part out in bars. Gaps become rests, and a note that crosses a barline, or that no single
 // value can show, becomes tied notes.
-import ./lengths { Value, first_value }
+import ./lengths { Length, Value, values_for }
 import ./music { Pitch }
-import ./playback { Playback, Played, as_played, play, play_piece, play_pieces }
+import ./playback { Playback, Played, as_played, play, play_pieces, play_sound, play_stretches }
 import ./score { Measure, Part, total_length }
 
 // A held pitch is tied to the piece before it.
 pub type Sound = rest | struck(Pitch) | held(Pitch)
+
+// As much of a note or a rest as lies in one bar.
+pub data Stretch { sound: Sound, length: Length }
 
 // One note or rest on paper.
 pub data Piece { sound: Sound, value: Value }
@@ -60,33 +63,57 @@ fn Cursor.next_bar(edit self, part: Part, measure: Measure) -> Bar {
   claim @is_in(part) and @now == old @now + measure.length() and result.measure == measure
   claim @playback(part) == play_pieces(old @playback(part), result.pieces)
 
-  barline = @now + measure.length()
+  stretches = @next_stretches(part, measure)
   var pieces = List<Piece>()
-  while @now < barline {
-    invariant @playback(part) == play_pieces(old @playback(part), pieces)
-
-    pieces.push(@next_piece(part, barline))
+  for stretch in stretches {
+    push_tied(edit pieces, stretch.sound, values_for(stretch.length))
   }
 
   Bar { measure, pieces }
 }
 
-fn Cursor.next_piece(edit self, part: Part, barline: Int) -> Piece {
+fn Cursor.next_stretches(edit self, part: Part, measure: Measure) -> List<Stretch> {
+  proved require @is_in(part)
+  claim @is_in(part) and @now == old @now + measure.length()
+  claim @playback(part) == play_stretches(old @playback(part), result)
+
+  barline = @now + measure.length()
+  var stretches = List<Stretch>()
+  while @now < barline {
+    invariant @playback(part) == play_stretches(old @playback(part), stretches)
+
+    stretches.push(@next_stretch(part, barline))
+  }
+
+  stretches
+}
+
+fn Cursor.next_stretch(edit self, part: Part, barline: Int) -> Stretch {
   proved require @is_in(part) and @now < barline
-  claim @is_in(part) and @now == old @now + result.value.ticks and @now <= barline
-  claim @playback(part) == play_piece(old @playback(part), result)
+  claim @is_in(part) and @now == old @now + result.length and @now <= barline
+  claim @playback(part) == play_sound(old @playback(part), result.sound, result.length)
 
   note = part.notes.get(@finished) else return @advance(:rest, barline)
   if @now < note.start { return @advance(:rest, min(note.start, barline)) }
 
   sound: Sound = if @now == note.start { :struck(note.pitch) } else { :held(note.pitch) }
-  piece = @advance(sound, min(note.end(), barline))
+  stretch = @advance(sound, min(note.end(), barline))
   if @now == note.end() { @finished += 1 }
-  piece
+  stretch
 }
 
-fn Cursor.advance(edit self, sound: Sound, limit: Int) -> Piece {
-  value = first_value(limit - @now)
-  @now += value.ticks
-  Piece { sound, value }
+fn Cursor.advance(edit self, sound: Sound, limit: Int) -> Stretch {
+  stretch = Stretch { sound, length: limit - @now }
+  @now = limit
+  stretch
+}
+
+// A note's pieces are tied, and a rest's never are.
+fn push_tied(edit pieces: List<Piece>, sound: Sound, values: [Value]) {
+  for at, value in values {
+    pieces.push(Piece {
+      sound: if at > 0 and sound is :struck(pitch) { :held(pitch) } else { sound },
+      value,
+    })
+  }
 }

@@ -56,9 +56,23 @@ fn all_values() -> List<Value> {
   values.sorted_by(value => -value.ticks)
 }
 
+// The values that add up to this length, longest first.
+pub fn values_for(length: Length) -> List<Value> {
+  claim result.sum(value => value.ticks) == length
+
+  var values = List<Value>(), left: Int = length
+  while left > 0 {
+    value = first_value(left)
+    values.push(value)
+    left -= value.ticks
+  }
+
+  values
+}
+
 // The value to begin with when writing this length: the longest that fits, among those that leave
 // a remainder no finer than the length itself. So 5/8 begins with a half, and not with a triplet.
-pub fn first_value(length: Length) -> Value {
+fn first_value(length: Length) -> Value {
   claim result.ticks <= length
 
   grain = length.gcd(whole_note)

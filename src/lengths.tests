@@ -16,14 +16,8 @@ test parse_ticks {
 expect parse_ticks("9000000000000000000/9000000000000000000") == whole_note
 
 fn written(length: Str) -> Text {
-  var left: Int = parse_ticks(length) else panic("not a length"), values = List<Text>()
-  while left > 0 {
-    value = first_value(left)
-    values.push(value.text())
-    left -= value.ticks
-  }
-
-  values.join(" ")
+  values = values_for(parse_ticks(length) else panic("not a length"))
+  values.map(value => value.text()).join(" ")
 }
 
 test written {
@@ -48,4 +42,8 @@ test "every value lasts as long as its division and dots say" {
 
 test "every length has a first value" (length: Length) {
   expect first_value(length).ticks <= length
+}
+
+test "a length's values come longest first" (ticks: u32) {
+  expect values_for(Int(ticks) + 1).map(value => -value.ticks).is_sorted()
 }

@@ -1,5 +1,5 @@
 // What bars sound like when they're played in order. Only claims use this.
-import ./bars { Bar, Piece }
+import ./bars { Bar, Piece, Sound, Stretch }
 import ./music { Note, Pitch }
 
 pub spec data Played { pitch: Pitch, start: Int, end: Int }
@@ -18,13 +18,18 @@ pub spec fn play(bars: [Bar]) -> Playback {
 
 pub spec fn play_pieces(before: Playback, pieces: [Piece]) -> Playback {
   last = pieces.last() else return before
-  play_piece(play_pieces(before, pieces[..pieces.size - 1]), last)
+  play_sound(play_pieces(before, pieces[..pieces.size - 1]), last.sound, last.value.ticks)
 }
 
-pub spec fn play_piece(before: Playback, piece: Piece) -> Playback {
+pub spec fn play_stretches(before: Playback, stretches: [Stretch]) -> Playback {
+  last = stretches.last() else return before
+  play_sound(play_stretches(before, stretches[..stretches.size - 1]), last.sound, last.length)
+}
+
+pub spec fn play_sound(before: Playback, sound: Sound, length: Int) -> Playback {
   Playback { now, notes, has_bad_tie } = before
-  end = now + piece.value.ticks
-  match piece.sound {
+  end = now + length
+  match sound {
     :rest => Playback { now: end, notes, has_bad_tie }
     :struck(pitch) => Playback {
       now: end,
