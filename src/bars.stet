@@ -3,13 +3,18 @@
 import ./lengths { Length, Value, values_for }
 import ./music { Pitch }
 import ./playback { Playback, Played, as_played, play, play_pieces, play_sound, play_stretches }
+import ./pulse { Pulse }
+import ./rhythm { values_by_beats }
 import ./score { Measure, Part, total_length }
 
 // A held pitch is tied to the piece before it.
 pub type Sound = rest | struck(Pitch) | held(Pitch)
 
-// As much of a note or a rest as lies in one bar.
-pub data Stretch { sound: Sound, length: Length }
+// As much of a note or a rest as lies in one bar. It's placed in ticks from the start of a full
+// bar, and a pickup is the end of one.
+pub data Stretch { sound: Sound, start: Int, end: Int } where start < end
+
+pub fn Stretch.length(self) -> Length { @end - @start }
 
 // One note or rest on paper.
 pub data Piece { sound: Sound, value: Value }
@@ -18,7 +23,8 @@ pub type Bar { pub readonly measure: Measure, pub readonly pieces: List<Piece> }
   // **Bars add up:** a full bar to its time signature, and a pickup to its own length.
   claim @pieces.sum(piece => piece.value.ticks) == @measure.length()
 
-pub fn lay_out(measures: [Measure], part: Part) -> List<Bar> {
+// With a pulse for each measure, the values are chosen so that the beats show.
+pub fn lay_out(measures: [Measure], part: Part, pulses: List<Frozen<Pulse>>? = none) -> List<Bar> {
   proved require every note in part.notes { note.end() <= total_length(measures) }
   claim result.size == measures.size and every i, bar in result { bar.measure == measures[i] }
 
@@ -31,7 +37,8 @@ pub fn lay_out(measures: [Measure], part: Part) -> List<Bar> {
     invariant cursor.is_in(part) and cursor.now == total_length(measures[..at])
     invariant play(bars) == cursor.playback(part)
 
-    bars.push(cursor.next_bar(part, measure))
+    pulse: Frozen<Pulse>? = if pulses is some(all) { all[at] } else { none }
+    bars.push(cursor.next_bar(part, measure, pulse))
   }
 
   bars
@@ -58,7 +65,7 @@ spec fn Cursor.playback(self, part: Part) -> Playback {
   Playback { now: @now, notes, has_bad_tie: false }
 }
 
-fn Cursor.next_bar(edit self, part: Part, measure: Measure) -> Bar {
+fn Cursor.next_bar(edit self, part: Part, measure: Measure, pulse: Frozen<Pulse>?) -> Bar {
   proved require @is_in(part)
   claim @is_in(part) and @now == old @now + measure.length() and result.measure == measure
   claim @playback(part) == play_pieces(old @playback(part), result.pieces)
@@ -66,7 +73,13 @@ fn Cursor.next_bar(edit self, part: Part, measure: Measure) -> Bar {
   stretches = @next_stretches(part, measure)
   var pieces = List<Piece>()
   for stretch in stretches {
-    push_tied(edit pieces, stretch.sound, values_for(stretch.length))
+    values = if pulse is some(beats) {
+      values_by_beats(beats.value, stretch)
+    } else {
+      values_for(stretch.length())
+    }
+
+    push_tied(edit pieces, stretch.sound, values)
   }
 
   Bar { measure, pieces }
@@ -82,28 +95,29 @@ fn Cursor.next_stretches(edit self, part: Part, measure: Measure) -> List<Stretc
   while @now < barline {
     invariant @playback(part) == play_stretches(old @playback(part), stretches)
 
-    stretches.push(@next_stretch(part, barline))
+    stretches.push(@next_stretch(part, barline - measure.time.length(), barline))
   }
 
   stretches
 }
 
-fn Cursor.next_stretch(edit self, part: Part, barline: Int) -> Stretch {
+// `origin` is when the bar starts, or would if it were full.
+fn Cursor.next_stretch(edit self, part: Part, origin: Int, barline: Int) -> Stretch {
   proved require @is_in(part) and @now < barline
-  claim @is_in(part) and @now == old @now + result.length and @now <= barline
-  claim @playback(part) == play_sound(old @playback(part), result.sound, result.length)
+  claim @is_in(part) and @now == old @now + result.length() and @now <= barline
+  claim @playback(part) == play_sound(old @playback(part), result.sound, result.length())
 
-  note = part.notes.get(@finished) else return @advance(:rest, barline)
-  if @now < note.start { return @advance(:rest, min(note.start, barline)) }
+  note = part.notes.get(@finished) else return @advance(:rest, origin, barline)
+  if @now < note.start { return @advance(:rest, origin, min(note.start, barline)) }
 
   sound: Sound = if @now == note.start { :struck(note.pitch) } else { :held(note.pitch) }
-  stretch = @advance(sound, min(note.end(), barline))
+  stretch = @advance(sound, origin, min(note.end(), barline))
   if @now == note.end() { @finished += 1 }
   stretch
 }
 
-fn Cursor.advance(edit self, sound: Sound, limit: Int) -> Stretch {
-  stretch = Stretch { sound, length: limit - @now }
+fn Cursor.advance(edit self, sound: Sound, origin: Int, limit: Int) -> Stretch {
+  stretch = Stretch { sound, start: @now - origin, end: limit - origin }
   @now = limit
   stretch
 }

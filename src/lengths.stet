@@ -56,6 +56,11 @@ fn all_values() -> List<Value> {
   values.sorted_by(value => -value.ticks)
 }
 
+// The value that shows this length by itself, if there is one.
+pub fn single_value(length: Length) -> Value? {
+  values_longest_first.first_where(value => value.ticks == length)
+}
+
 // The values that add up to this length, longest first.
 pub fn values_for(length: Length) -> List<Value> {
   claim result.sum(value => value.ticks) == length

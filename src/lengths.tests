@@ -47,3 +47,9 @@ test "every length has a first value" (length: Length) {
 test "a length's values come longest first" (ticks: u32) {
   expect values_for(Int(ticks) + 1).map(value => -value.ticks).is_sorted()
 }
+
+test "a length that one value shows is written as that value" {
+  for value in values_longest_first {
+    expect single_value(value.ticks) == value and values_for(value.ticks) == [value]
+  }
+}

@@ -23,7 +23,7 @@ pub spec fn play_pieces(before: Playback, pieces: [Piece]) -> Playback {
 
 pub spec fn play_stretches(before: Playback, stretches: [Stretch]) -> Playback {
   last = stretches.last() else return before
-  play_sound(play_stretches(before, stretches[..stretches.size - 1]), last.sound, last.length)
+  play_sound(play_stretches(before, stretches[..stretches.size - 1]), last.sound, last.length())
 }
 
 pub spec fn play_sound(before: Playback, sound: Sound, length: Int) -> Playback {

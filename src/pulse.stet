@@ -21,6 +21,22 @@ pub fn Pulse.new(time: Time, take grouping: Grouping) -> Pulse {
   Pulse { time, has_unit_beats: grouping.all(units => units == 1), grouping, beats }
 }
 
+// A barline counts as a beat.
+pub fn Pulse.is_on_beat(self, place: Int) -> Bool {
+  @beats.get(@beats.partition_point(beat => beat < place)) == place
+}
+
+// Those after `start` and before `end`.
+pub fn Pulse.beats_between(self, start: Int, end: Int) -> [Int] {
+  require start < end
+
+  @beats[@beats.partition_point(beat => beat <= start)..@beats.partition_point(beat => beat < end)]
+}
+
+pub fn Pulse.middle(self) -> Int? {
+  if @grouping.size == 4 { @beats[2] } else { none }
+}
+
 pub fn usual_grouping(time: Time) -> Grouping {
   if time.beats > 32 { return [time.beats] }
   units: Beats = if time.beats > 3 and time.beats % 3 == 0 { 3 } else { 1 }

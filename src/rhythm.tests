@@ -1,0 +1,78 @@
+import ./bars
+import ./note_list
+import ./pulse as beats
+
+// Writes middle Cs by beats, with every length shown. `plan` has the list's other lines, and each
+// of `notes` is a start and a length. Both are separated by commas.
+fn by_beats(plan: Str, notes: Str) -> Text {
+  score =
+    note_list.parse("{plan}, part Horn, C4 {notes.replace(", ", ", C4 ")}".replace(", ", "\n"))
+  measures = score.plan.measures()
+  laid_out = bars.lay_out(measures, score.parts[0], beats.pulses(score.plan, measures))
+  laid_out.map(bar => bar.pieces.map(piece => piece_text(piece)).join(" ")).join(" | ")
+}
+
+fn piece_text(piece: bars.Piece) -> Text {
+  match piece.sound {
+    :rest => "r{piece.value.text()}"
+    :struck(_) => piece.value.text()
+    :held(_) => "~{piece.value.text()}"
+  }
+}
+
+test "within a beat, values go shortest first only on the way up to a beat" {
+  expect by_beats("time 2/2", "0 5/16") == "4 ~16 r8. r2"
+  expect by_beats("time 2/2", "3/16 5/16") == "r8. 16 ~4 r2"
+  expect by_beats("time 2/2", "1/16 5/16") == "r16 4 ~16 r8 r2"
+  expect by_beats("time 2/2", "1/2 3/16") == "r2 8. r16 r4"
+  expect by_beats("time 5/8, beats 5", "0 5/8") == "2 ~8"
+}
+
+test "a cadenza is a single beat" { expect by_beats("time 33/8", "0 3") == "1 ~1 ~1 r8 r1" }
+
+test "a note from beat to beat stays whole if one value shows it, even over the middle" {
+  expect by_beats("time 4/4", "1/4 3/4") == "r4 2."
+  expect by_beats("time 12/8", "3/8 3/4") == "r4. 2. r4."
+  expect by_beats("time 7/4", "0 7/4") == "1.."
+  expect by_beats("time 5/4", "0 5/4") == "1 ~4"
+  expect by_beats("time 12/8", "3/8 9/8") == "r4. 4. ~2."
+}
+
+test "a dotted beat or a syncopated one stays whole, unless it crosses the middle" {
+  expect by_beats("time 4/4", "0 3/8, 5/8 1/4") == "4. r8 r8 4 r8"
+  expect by_beats("time 4/4", "1/4 3/8") == "r4 4 ~8 r8 r4"
+  expect by_beats("time 4/4", "3/8 1/4") == "r4 r8 8 ~8 r8 r4"
+  expect by_beats("time 3/4", "1/4 3/8") == "r4 4. r8"
+  expect by_beats("time 3/4", "1/8 3/8") == "r8 8 ~4 r4"
+  expect by_beats("time 3/4", "1/16 1/4") == "r16 8. ~16 r8. r4"
+}
+
+test "those two stay whole only where every beat is one unit" {
+  expect by_beats("time 6/8", "3/16 3/8") == "r8. 8. ~8. r8."
+  expect by_beats("time 4/8, beats 2+2", "0 3/8") == "4 ~8 r8"
+  expect by_beats("time 4/4, beats 1+1+2", "0 3/8") == "4 ~8 r8 r2"
+  expect by_beats("time 6/8, beats 1+1+1+1+1+1", "3/8 3/16") == "r8 r8 r8 8. r16 r8"
+}
+
+test "a rest stays whole over a full bar or one side of the middle, and nowhere else" {
+  expect by_beats("time 3/4", "5/4 1/4") == "r2. | r4 r4 4"
+  expect by_beats("time 5/8", "5/8 5/8") == "r8 r8 r8 r8 r8 | 2 ~8"
+  expect by_beats("time 4/4", "0 1/4, 7/4 1/4") == "4 r4 r2 | r2 r4 4"
+  expect by_beats("time 4/4", "0 1/4, 3/4 1/4") == "4 r4 r4 4"
+  expect by_beats("time 12/8", "3/2 3/4") == "r1. | 2. r2."
+  expect by_beats("time 9/8, beats 2+2+2+3", "9/8 1/4") == "r2 r4 r4. | 4 r4 r4 r4."
+}
+
+test "a pickup is the end of a full bar" {
+  expect by_beats("time 4/4, pickup 3/4", "3/4 1") == "r4 r2 | 1"
+  expect by_beats("time 3/4, pickup 1/2", "1/2 3/4") == "r4 r4 | 2."
+  expect by_beats("time 4/4, pickup 3/8", "0 3/8") == "8 ~4"
+  expect by_beats("time 2/2, pickup 5/16", "0 5/16") == "16 ~4"
+}
+
+test "each side of a cut goes through the rules again" {
+  expect by_beats("time 4/4", "1/8 3/4") == "r8 8 ~4 ~4. r8"
+  expect by_beats("time 7/4", "0 11/8") == "1 ~4 ~8 r8 r4"
+  expect by_beats("time 5/4", "1/16 9/8") == "r16 8. ~2. ~8. r16"
+  expect by_beats("time 3/4", "5/8 1/2") == "r4 r4 r8 8 | ~4. r8 r4"
+}
