@@ -12,7 +12,12 @@ pub type Sound = rest | struck(Pitch) | held(Pitch)
 
 // As much of a note or a rest as lies in one bar. It's placed in ticks from the start of a full
 // bar, and a pickup is the end of one.
-pub data Stretch { sound: Sound, start: Int, end: Int } where start < end
+pub data Stretch {
+  sound: Sound,
+  start: Int,
+  end: Int,
+  is_uncut_note: Bool = false,  // whether it's all of a note
+} where start < end
 
 pub fn Stretch.length(self) -> Length { @end - @start }
 
@@ -71,16 +76,14 @@ fn Cursor.next_bar(edit self, part: Part, measure: Measure, pulse: Frozen<Pulse>
   claim @playback(part) == play_pieces(old @playback(part), result.pieces)
 
   stretches = @next_stretches(part, measure)
-  var pieces = List<Piece>()
-  for stretch in stretches {
-    values = if pulse is some(beats) {
-      values_by_beats(beats.value, stretch)
-    } else {
-      values_for(stretch.length())
-    }
-
-    push_tied(edit pieces, stretch.sound, values)
+  values = if pulse is some(beats) {
+    values_by_beats(beats.value, stretches)
+  } else {
+    stretches.map(stretch => values_for(stretch.length()))
   }
+
+  var pieces = List<Piece>()
+  for at, stretch in stretches { push_tied(edit pieces, stretch.sound, values[at]) }
 
   Bar { measure, pieces }
 }
@@ -113,7 +116,7 @@ fn Cursor.next_stretch(edit self, part: Part, origin: Int, barline: Int) -> Stre
   sound: Sound = if @now == note.start { :struck(note.pitch) } else { :held(note.pitch) }
   stretch = @advance(sound, origin, min(note.end(), barline))
   if @now == note.end() { @finished += 1 }
-  stretch
+  Stretch { ..stretch, is_uncut_note: stretch.length() == note.length }
 }
 
 fn Cursor.advance(edit self, sound: Sound, origin: Int, limit: Int) -> Stretch {

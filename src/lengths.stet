@@ -32,6 +32,8 @@ type Dots = Int where 0 <= it <= 2
 
 pub fn Value.text(self) -> Text { "{@division}{".".repeat(@dots)}" }
 
+pub fn Value.is_tuplet(self) -> Bool { 256 % @division != 0 }
+
 const values_longest_first: List<Value> = all_values()
 
 // Tuplets get no dots, since a dotted triplet is a plain note in disguise.

@@ -1,14 +1,51 @@
-// Chooses the values for a stretch so that the beats show. README.md numbers the rules.
+// Chooses the values for a bar's stretches so that the beats show. README.md numbers the rules.
 import ./bars { Stretch }
 import ./lengths { Value, single_value, values_for }
 import ./pulse { Pulse }
 
-pub fn values_by_beats(pulse: Pulse, stretch: Stretch) -> List<Value> {
+pub fn values_by_beats(pulse: Pulse, stretches: [Stretch]) -> List<List<Value>> {
+  var values = List<List<Value>>()
+  for at, in_tuplet in find_tuplets(pulse, stretches) {
+    stretch = stretches[at]
+    values.push(
+      if in_tuplet { values_for(stretch.length()) } else { stretch_values(pulse, stretch) }
+    )
+  }
+
+  values
+}
+
+fn stretch_values(pulse: Pulse, stretch: Stretch) -> List<Value> {
   claim result.sum(value => value.ticks) == stretch.length()
 
   var values = List<Value>()
   for side in sides(pulse, stretch) { values.append(uncut_values(pulse, side)) }
   values
+}
+
+// Whether each stretch is in a tuplet. A long tuplet is made of shorter ones if its notes meet on a
+// beat, so it's enough to try the runs from one such meeting to the next.
+fn find_tuplets(pulse: Pulse, stretches: [Stretch]) -> List<Bool> {
+  var found = List<Bool>()
+  for last, stretch in stretches {
+    if pulse.is_on_beat(stretch.end) or last == stretches.size - 1 {
+      found.grow_to(last + 1, is_tuplet(pulse, stretches[found.size..=last]))
+    }
+  }
+
+  found
+}
+
+// Rule 2 asks for several notes, but a single one from beat to beat stays whole anyway.
+fn is_tuplet(pulse: Pulse, run: [Stretch]) -> Bool {
+  require not run.is_empty()
+
+  length = run[0].length()
+  run.all(stretch => stretch.is_uncut_note and stretch.length() == length)
+    and single_value(length) is some(value)
+    and value.is_tuplet()
+    and pulse.is_on_beat(run[0].start)
+    and pulse.is_on_beat(run[run.size - 1].end)
 }
 
 // Rule 1. A side that rule 2 has kept whole comes out as its one value.
@@ -41,9 +78,9 @@ fn place_to_cut(pulse: Pulse, stretch: Stretch) -> Int? {
   if pulse.is_on_beat(stretch.start) { inside.last() } else { inside.first() }
 }
 
-// Rule 2.
+// Rule 2, apart from tuplets.
 fn stays_whole(pulse: Pulse, stretch: Stretch) -> Bool {
-  Stretch { sound, start, end } = stretch
+  Stretch { sound, start, end, .. } = stretch
   if single_value(stretch.length()) is none { return false }
   if sound is :rest {
     (middle, barline) = (pulse.middle(), pulse.time.length())

@@ -76,3 +76,30 @@ test "each side of a cut goes through the rules again" {
   expect by_beats("time 5/4", "1/16 9/8") == "r16 8. ~2. ~8. r16"
   expect by_beats("time 3/4", "5/8 1/2") == "r4 r4 r8 8 | ~4. r8 r4"
 }
+
+test "a tuplet's notes stay whole if together they start and end on beats" {
+  expect by_beats("time 2/4", "0 1/6, 1/6 1/6, 1/3 1/6") == "6 6 6"
+  expect by_beats("time 4/4", "1/4 1/6, 5/12 1/6, 7/12 1/6") == "r4 6 6 6 r4"
+  expect by_beats("time 4/4", "0 1/3, 1/3 1/3, 2/3 1/3") == "3 3 3"
+  expect by_beats("time 4/4", "0 1/5, 1/5 1/5, 2/5 1/5, 3/5 1/5, 4/5 1/5") == "5 5 5 5 5"
+  expect by_beats("time 4/4, pickup 1/2", "0 1/6, 1/6 1/6, 1/3 1/6") == "6 6 6"
+}
+
+test "a tuplet may be part of a longer run of its value" {
+  expect by_beats("time 4/4", "0 1/6, 1/6 1/6, 1/3 1/6, 1/2 1/6, 2/3 1/6") == "6 6 6 6 12 ~12 r6"
+  expect by_beats("time 4/4", "1/6 1/6, 1/3 1/6, 1/2 1/6, 2/3 1/6, 5/6 1/6") == "r6 12 ~12 6 6 6 6"
+}
+
+test "there's no tuplet with a rest, another value or a note that a barline has cut" {
+  expect by_beats("time 2/4", "1/6 1/6, 1/3 1/6") == "r6 12 ~12 6"
+  expect by_beats("time 2/4", "0 1/6, 1/3 1/6") == "6 r12 r12 6"
+  expect by_beats("time 2/4", "0 1/6, 1/6 1/6, 1/3 1/12, 5/12 1/12") == "6 12 ~12 12 12"
+  expect by_beats("time 2/4", "0 1/6, 1/6 1/6, 1/3 2/3") == "6 12 ~12 6 | ~2"
+  expect by_beats("time 2/4", "0 2/3, 2/3 1/6, 5/6 1/6") == "2 | ~6 12 ~12 6"
+}
+
+test "nor is there one that starts off a beat, or one of plain or dotted values" {
+  expect by_beats("time 4/4, pickup 1/3", "0 1/6, 1/6 1/6") == "12 ~12 6"
+  expect by_beats("time 6/8", "0 1/4, 1/4 1/4, 1/2 1/4") == "4 8 ~8 4"
+  expect by_beats("time 3/4", "0 3/16, 3/16 3/16, 3/8 3/16, 9/16 3/16") == "8. 16 ~8 8 ~16 8."
+}
