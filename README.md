@@ -20,7 +20,9 @@ tmp/main, and needs the folder main.foreign beside it.
     Violoncello: both versions read back correctly (6 notes, 1 mark); compact 89 characters, verbose 129
 
 The parts go to standard output, and the comparison to standard error. `--part Violine` writes just
-one part, and `--old` prints the verbose version instead. With no file, it reads standard input.
+one part, and `--old` prints the verbose version instead. `--beats` writes the compact version so that
+the beats show, and that's then the one that is checked and counted, even with `--old`. With no file,
+it reads standard input.
 
 It exits with 1 for a mistake in the notes, 2 for a wrong option or a file that can't be read, 3 if
 output was lost, and 4 if the old reader misread either version. Most of its time goes to the Python:
@@ -62,6 +64,30 @@ to the one before it.
 | Length | `:4` is a quarter and `:12` a triplet eighth, with up to two dots | That of the last note or rest, with its dots |
 | Octave | `0` to `9`. Middle C is `C4` | The one within a fourth of the last pitch, counting letters |
 | Accidental | `bb`, `b`, `n`, `#` or `##` | The last one written in this bar for that letter and octave, or else the key's. A tied note keeps that of the note it's tied to |
+
+## Writing by beats
+With `--beats`, a full bar of 9/8 is `C:2. ~C:4.` and not `C:1 ~C:8`. The verbose version stays the same.
+
+A time signature's top number counts units. Unless the list gives a grouping, each unit is a beat,
+except that 6, 9, 12 and so on up to 30 go in threes, and a top number above 32 makes a single beat.
+A pickup is the end of a full bar. The middle of a four-beat bar is where its third beat starts, and
+other bars have no middle.
+
+Barlines cut notes and rests into stretches, and then:
+1. A stretch within one beat gets the values that it would without `--beats`. If it starts off a beat
+   and ends on one, they go shortest first. A barline counts as a beat.
+2. A stretch that crosses a beat stays whole only if one value shows it, and it's one of these:
+   - a note that starts and ends on beats;
+   - where every beat is one unit, a note that doesn't cross the middle, and lasts either a beat and a
+     half from a beat, or one beat from halfway through a beat;
+   - one of several uncut, adjoining notes of the same tuplet value, such as three `:6`, that together
+     start and end on beats;
+   - a rest that fills a full bar, or all of one side of the middle.
+3. Any other stretch is cut once, and each side goes through these rules again. It's cut at the middle
+   if it crosses that. Otherwise it's cut at the first beat inside it if it starts off a beat, and else
+   at the last.
+
+A note's pieces are tied, and rests never are.
 
 ## What's proved
 **Reading the list.** If a list is accepted:

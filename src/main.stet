@@ -1,4 +1,4 @@
-// shorthand [--part NAME] [--old] [NOTES]
+// shorthand [--part NAME] [--beats] [--old] [NOTES]
 //
 // Prints the parts of a note list in the shop's shorthand, and on standard error how they compare
 // with the old writer's.
@@ -12,9 +12,15 @@ import ./score { Part, Plan, Score }
 import ./versions { Versions }
 
 // Writes a list of notes as parts in the shop's shorthand.
+//
+// For --beats, the list may say how many units each beat has: `beats 2+2+3` for the opening time,
+// or `bar 9 beats 3+2` from that bar on. The numbers add up to the time signature's top number, and
+// last until a later bar has a `beats` or `time` line.
+//
 data Options {
   notes: cli.File?,  // the list of notes, or else standard input
   part: Text?,       // write only this part
+  beats: Bool,       // write the compact version's rhythms so that the beats show
   old: Bool,         // print the old verbose writer's version instead
 }
 
@@ -70,16 +76,19 @@ fn chosen_parts(take parts: List<Part>, wanted: Text?) -> List<Part> {
   parts
 }
 
-spec fn was_written(both: Versions, plan: Plan, part: Part) -> Bool {
-  any versions.write_both(given_plan, given_part) returned written {
-    identical(given_plan, plan) and given_part == part and written == both
+spec fn was_written(both: Versions, plan: Plan, part: Part, by_beats: Bool) -> Bool {
+  any versions.write_both(given_plan, given_part, given_beats) returned written {
+    identical(given_plan, plan)
+      and given_part == part
+      and given_beats == by_beats
+      and written == both
   }
 }
 
-fn write_parts(plan: Plan, parts: [Part]) -> List<Versions> {
+fn write_parts(plan: Plan, parts: [Part], by_beats: Bool) -> List<Versions> {
   claim if succeeds {
     result.size == parts.size and every i, both in result {
-      was_written(both, plan, parts[i])
+      was_written(both, plan, parts[i], by_beats)
         and was_read_back(both.compact.text, plan.measures(), parts[i])
         and was_read_back(both.verbose.text, plan.measures(), parts[i])
     }
@@ -88,12 +97,12 @@ fn write_parts(plan: Plan, parts: [Part]) -> List<Versions> {
   var written = List<Versions>()
   for at, part in parts {
     invariant written.size == at and every i, both in written {
-      was_written(both, plan, parts[i])
+      was_written(both, plan, parts[i], by_beats)
         and was_read_back(both.compact.text, plan.measures(), parts[i])
         and was_read_back(both.verbose.text, plan.measures(), parts[i])
     }
 
-    both = versions.write_both(plan, part) catch e {
+    both = versions.write_both(plan, part, by_beats) catch e {
       fail Failure { cause: :misread, message: e.message() }
     }
 
@@ -120,9 +129,10 @@ fn run(options: Options) {
     any read_score(file) returned score {
       chosen = asked_for(score.parts, options.part)
       file == options.notes and printed.size == chosen.size and every i, part in chosen {
-        any versions.write_both(plan, given) returned both {
+        any versions.write_both(plan, given, by_beats) returned both {
           identical(plan, score.plan)
             and given == part
+            and by_beats == options.beats
             and printed[i] == if options.old { both.verbose } else { both.compact }
         }
       }
@@ -139,7 +149,7 @@ fn run(options: Options) {
   }
 
   Score { plan, parts } = read_score(options.notes)
-  written = write_parts(plan, chosen_parts(parts, options.part))
+  written = write_parts(plan, chosen_parts(parts, options.part), options.beats)
   print_parts(written.map(both => if options.old { both.verbose } else { both.compact }))
   for both in written { io.print_error(both.summary) }
 }

@@ -120,3 +120,71 @@ test "a part is refused if it's written with another part's notes" with scenario
     )
   })
 }
+
+// What's printed for a list whose lines are separated by commas.
+fn printed(options: Str, lines: Str) -> Text {
+  ran = run_command(options, input: lines.replace(", ", "\n"))
+  expect ran.exit_code == 0
+  ran.stdout
+}
+
+const nine_eight = "time 9/8, part Horn, C4 0 9/8, D4 9/8 5/8, part Pauken"
+
+test "with --beats, notes and rests are cut so that the beats show" with scenarios {
+  oboe = "time 4/4, part Oboe, C4 0 1/8, D4 1/8 1/4, E4 3/8 1/4, F#4 5/8 3/8, G4 1 1/4, "
+    + "A4 5/4 1/2, G4 7/4 1/4, F#4 23/8 1/8, G4 3 7/8"
+  violin = "time 3/4, key 1#, pickup 3/8, bar 2 mark A, part Violine, "
+    + "D5 0 3/8, F5 7/8 7/8, F5 7/4 1/8"
+  bassoon = "time 4/4, bar 2 time 2/2, part Fagott, C3 0 1/6, D3 1/6 1/6, E3 1/3 1/6, F3 1/2 1/3, "
+    + "G3 5/6 1/12, A3 11/12 1/12, G3 1 3/16, F3 19/16 5/16"
+  with_tool(() => {
+    expect printed("--beats", nine_eight)
+      == "= Horn\n9/8 (0) C4:2. ~C:4. | D ~D:4 r:8 r:4. |\n\n= Pauken\n9/8 (0) r:4. r r | r r r |\n"
+    expect printed("--beats", oboe)
+      == "= Oboe\n4/4 (0) C4:8 D:4 E:8 ~E F# ~F:4 | G A:2 G:4 | r:2 r:4 r:8 F# | G:2 ~G:4. r:8 |\n"
+    expect printed("--beats", violin)
+      == "= Violine\n3/4 (1#) pickup D5:8 ~D:4 | r r Fn |\n[A] 3/4 (1#) ~Fn5:2 ~F:8 F |\n"
+    expect printed("--beats", bassoon)
+      == "= Fagott\n4/4 (0) C3:6 D E F:4 ~F:12 G A | 2/2 G:8. F:16 ~F:4 r:2 |\n"
+  })
+}
+
+test "a grouping governs every part with --beats, and changes nothing without" with scenarios {
+  notes = "C4 0 5/8, D4 5/8 1/4, C4 7/8 5/8, D4 3/2 1/4, C4 7/4 1/2, D4 9/4 1/4"
+  list = "time 7/8, beats 2+2+3, bar 2 beats 3+2+2, bar 3 time 6/8, part Viola, {notes}"
+  by_beats = "7/8 (0) C4:2 ~C:8 D:4 | C:4. ~C:4 D | 6/8 C:4. ~C:8 D:4 |\n"
+  with_tool(() => {
+    expect printed("--beats", list) == "= Viola\n{by_beats}"
+    expect printed("--beats --part Oboe", "{list}, part Oboe, {notes}") == "= Oboe\n{by_beats}"
+    expect printed("", list) == "= Viola\n7/8 (0) C4:2 ~C:8 D:4 | C:2 ~C:8 D:4 | 6/8 C:2 D:4 |\n"
+  })
+}
+
+test "with --old too, it's the version by beats that's counted" with scenarios {
+  with_tool(() => {
+    expect run_command("--beats --old --part Horn", input: nine_eight.replace(", ", "\n"))
+      == CommandResult {
+        stdout: "= Horn\n9/8 (0) Cn4:1 ~Cn4:8 |\n9/8 (0) Dn4:2 ~Dn4:8 r:2 |\n",
+        stderr: "Horn: both versions read back correctly (2 notes, 0 marks); compact 47 characters, verbose 57\n",
+      }
+
+    expect OldPrograms.read.calls[0].args.text
+      == "= Horn\n9/8 (0) C4:2. ~C:4. | D ~D:4 r:8 r:4. |\n"
+  })
+}
+
+test "a faulty grouping is refused, with or without --beats" with scenarios {
+  list = "time 7/8\nbar 2 time 5/8\nbar 3 beats 2+2+3\npart Viola\nC4 0 2\n"
+  with_tool(() => {
+    expect run_command(each("--beats", ""), input: list)
+      == refusal(1, "line 3: a grouping has to add up to the top number of its time signature")
+  })
+}
+
+test "the help explains --beats and the lines that give a grouping" with scenarios {
+  with_tool(() => {
+    help = run_command("--help").stdout
+    expect help.contains("the beats show")
+    expect help.contains("beats 2+2+3") and help.contains("bar 9 beats 3+2")
+  })
+}

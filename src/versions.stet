@@ -4,6 +4,7 @@ import ./compact
 import ./lengths { whole_note }
 import ./old_programs { OldPrograms }
 import ./proofread { Approved, Misread, approve }
+import ./pulse { pulses }
 import ./read_back { was_read_back }
 import ./score { Part, Plan }
 import ./shorthand
@@ -14,7 +15,7 @@ pub data Versions { compact: Approved, verbose: Approved, summary: Text }
 pub type Writer = compact | verbose
 pub data Disagreement { part: Text, writer: Writer, misread: Misread }
 
-pub fn write_both(plan: Plan, part: Part) -> Versions {
+pub fn write_both(plan: Plan, part: Part, by_beats: Bool = false) -> Versions {
   require part.notes.all(note => note.end() <= plan.end)
 
   // **Both versions are checked against this part's own notes, and the plan's bars.**
@@ -25,8 +26,12 @@ pub fn write_both(plan: Plan, part: Part) -> Versions {
 
   // Each version is its own writer's, untouched.
   claim if succeeds {
-    result.compact.text
-      == shorthand.part_text(part.name, compact.write(bars.lay_out(plan.measures(), part)))
+    laid_out = bars.lay_out(
+      plan.measures(),
+      part,
+      if by_beats { pulses(plan, plan.measures()) } else { none },
+    )
+    result.compact.text == shorthand.part_text(part.name, compact.write(laid_out))
   }
 
   claim if succeeds {
@@ -39,7 +44,8 @@ pub fn write_both(plan: Plan, part: Part) -> Versions {
   }
 
   measures = plan.measures()
-  compact_text = shorthand.part_text(part.name, compact.write(bars.lay_out(measures, part)))
+  laid_out = bars.lay_out(measures, part, if by_beats { pulses(plan, measures) } else { none })
+  compact_text = shorthand.part_text(part.name, compact.write(laid_out))
   short = approve(compact_text, measures, part) catch misread {
     fail Disagreement { part: part.name, writer: :compact, misread }
   }
