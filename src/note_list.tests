@@ -1,4 +1,5 @@
 import ./lengths { whole_note }
+import ./pulse { pulses }
 import ./score { Measure }
 import ./sketches { Sketch, compose_duet, note_list_for }
 
@@ -75,7 +76,9 @@ test "a valid list is accepted, in any order" (first: Sketch, second: Sketch, se
   score = compose_duet(first, second)
   parsed = parse(note_list_for(score, seed))
   expect parsed.parts == score.parts
-  expect parsed.plan.measures() == score.plan.measures()
+  measures = score.plan.measures()
+  expect parsed.plan.measures() == measures
+  expect pulses(parsed.plan, measures) == pulses(score.plan, measures)
 }
 
 test "a bar may be changed up to the last that any part reaches" {

@@ -2,7 +2,7 @@
 // it for the most part, so that accidentals and octaves often meet.
 import random
 import ./lengths { whole_note }
-import ./music { Accidental, Key, Letter, Note, Octave, Pitch, Time }
+import ./music { Accidental, Grouping, Key, Letter, Note, Octave, Pitch, Time }
 import ./score { Change, Part, Plan, Score }
 import ./shorthand { WrittenBar }
 
@@ -29,6 +29,18 @@ table Meter | beats: Int | unit: Int {
 
 fn Meter.time(self) -> Time { Time { beats: @beats, unit: @unit } }
 
+// A beat starts at each unit whose bit is set.
+type Accents = u8
+
+fn grouping_for(time: Time, accents: Accents) -> Grouping {
+  var grouping: Grouping = [1]
+  for unit in 1..time.beats {
+    if (accents >> unit) % 2 == 1 { grouping.push(1) } else { grouping[grouping.size - 1] += 1 }
+  }
+
+  grouping
+}
+
 type Place = home | fourth | fifth | octave | lowest | highest | anywhere(Letter, Octave)
 
 fn Place.pitch(self, home: Letter, accidental: Accidental) -> Pitch {
@@ -47,13 +59,14 @@ fn Place.pitch(self, home: Letter, accidental: Accidental) -> Pitch {
 }
 
 data Step { rest_before: Span?, place: Place, accidental: Accidental, span: Span }
-data BarPlan { is_marked: Bool, meter: Meter?, key: Key? }
+data BarPlan { is_marked: Bool, meter: Meter?, key: Key?, accents: Accents? }
 
 pub type Sketch {
   home: Letter,
   meter: Meter,
   key: Key,
   has_pickup: Bool,
+  accents: Accents?,
   bars: List<BarPlan>,
   steps: Steps,
 }
@@ -69,13 +82,17 @@ pub fn Sketch.compose(self) -> (Plan, Part) {
     now += step.span.ticks()
   }
 
+  var groupings = Map<Int, Grouping>(), time = @meter.time()
+  if @accents is some(accents) { groupings[0] = grouping_for(time, accents) }
   for index, bar in @bars {
     var change = Change { time: bar.meter?.time(), key: bar.key }
     if bar.is_marked { change.mark = "M{index}" }
+    time = change.time else time
+    if bar.accents is some(accents) { groupings[index + 1] = grouping_for(time, accents) }
     changes[index + 1] = change
   }
 
-  var plan = Plan { time: @meter.time(), key: @key, changes, end: now }
+  var plan = Plan { time: @meter.time(), key: @key, changes, groupings, end: now }
   if @has_pickup { plan.pickup = whole_note / 8 }
   (plan, Part { name: "Horn", notes })
 }
@@ -122,7 +139,12 @@ fn fraction(ticks: Int) -> Text {
 fn setting_lines(plan: Plan) -> List<Text> {
   var lines: List<Text> = ["time {plan.time.text()}", "key {plan.key.text()}"]
   if plan.pickup is some(length) { lines.push("pickup {fraction(length)}") }
+  if plan.groupings.get(0) is some(grouping) { lines.push(grouping_line(grouping)) }
   for bar in 1..=plan.measures().count(measure => measure.pickup is none) {
+    if plan.groupings.get(bar) is some(grouping) {
+      lines.push("bar {bar} {grouping_line(grouping)}")
+    }
+
     change = plan.changes.get(bar) else continue
     if change.mark is some(mark) { lines.push("bar {bar} mark {mark}") }
     if change.time is some(time) { lines.push("bar {bar} time {time.text()}") }
@@ -130,6 +152,10 @@ fn setting_lines(plan: Plan) -> List<Text> {
   }
 
   lines
+}
+
+fn grouping_line(grouping: Grouping) -> Text {
+  "beats {grouping.map(units => "{units}").join("+")}"
 }
 
 pub type Omission = length | octave | accidental

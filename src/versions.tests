@@ -3,15 +3,21 @@ import ./sketches { Omission, Sketch, without }
 
 test "both versions of any piece read back as its notes" (sketch: Sketch) {
   (plan, part) = sketch.compose()
-  both = write_both(plan, part)
+  both = write_both(plan, part, by_beats: each(false, true))
   expect old_programs.read(both.compact.text).notes == part.notes
   expect old_programs.read(both.verbose.text).notes == part.notes
+}
+
+test "the verbose version takes no notice of --beats or of groupings" (sketch: Sketch) {
+  (plan, part) = sketch.compose()
+  expect write_both(plan, part, by_beats: true).verbose.text
+    == write_both(Plan { ..plan, groupings: Map() }, part).verbose.text
 }
 
 // The command itself only reads as far as the next mark.
 test "from any mark to the end, the two versions read alike" (sketch: Sketch) {
   (plan, part) = sketch.compose()
-  both = write_both(plan, part)
+  both = write_both(plan, part, by_beats: each(false, true))
   for measure in plan.measures() {
     mark = measure.mark else continue
     expect read_from(mark, both.compact.text) == read_from(mark, both.verbose.text)
@@ -26,7 +32,7 @@ test "the old reader needs every length, octave and accidental that's written" (
   set_time_limit(120s)
   (plan, part) = sketch.compose()
   measures = plan.measures()
-  written = compact.write(bars.lay_out(measures, part))
+  written = compact.write(bars.lay_out(measures, part, each(none, pulses(plan, measures))))
   for index, bar in written {
     for at in 0..bar.signs.size {
       for omission in Omission.all {

@@ -15,6 +15,13 @@ grep -q 'the output is incomplete' errors
 # The longest piece that's allowed: 100,000 bars, and as many whole notes.
 printf 'time 4/4\npart Horn\nC4 99999 1\n' | "$PROGRAM" > parts
 test "$(grep -o '|' parts | wc -l)" -eq 100000
+printf 'time 3/4\npart Horn\nC4 1/8 599998/8\n' | "$PROGRAM" --beats > parts
+test "$(grep -o '|' parts | wc -l)" -eq 100000
+
+# The longest grouping that's allowed, which cuts a rest 100,000 times.
+grouping=$(yes 1 | head -n 100000 | paste -sd+)
+printf 'time 100000/4\nbeats %s\npart Horn\nC4 99999/4 1/4\n' "$grouping" | "$PROGRAM" --beats > parts
+test "$(grep -o ' r' parts | wc -l)" -eq 99999
 
 # README.md shows what the sample prints.
 project=$(dirname "$0")/..

@@ -52,7 +52,8 @@ for number, notes in enumerate(parts):
         lines.append(f"{letter}{SIGNS[semitones]}{octave} {start} {length}")
 Path("notes").write_text("\n".join(lines))
 
-run = subprocess.run([os.environ["PROGRAM"], "notes"], capture_output=True, text=True)
-assert run.returncode == 0, run.stderr
-for text, notes in zip(run.stdout.split("\n\n"), parts, strict=True):
-    assert read(text).notes == notes
+for options in [], ["--beats"]:
+    run = subprocess.run([os.environ["PROGRAM"], *options, "notes"], capture_output=True, text=True)
+    assert run.returncode == 0, run.stderr
+    for text, notes in zip(run.stdout.split("\n\n"), parts, strict=True):
+        assert read(text).notes == notes
