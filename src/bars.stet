@@ -17,7 +17,7 @@ pub data Stretch {
   start: Int,
   end: Int,
   is_uncut_note: Bool = false,  // whether it's all of a note
-} where start < end
+} where 0 < end - start <= 1 << 60
 
 pub fn Stretch.length(self) -> Length { @end - @start }
 
@@ -82,20 +82,19 @@ fn Cursor.next_bar(edit self, part: Part, measure: Measure, pulse: Frozen<Pulse>
     stretches.map(stretch => values_for(stretch.length()))
   }
 
-  var pieces = List<Piece>()
-  for at, stretch in stretches { push_tied(edit pieces, stretch.sound, values[at]) }
-
-  Bar { measure, pieces }
+  Bar { measure, pieces: tied(stretches, values) }
 }
 
 fn Cursor.next_stretches(edit self, part: Part, measure: Measure) -> List<Stretch> {
   proved require @is_in(part)
   claim @is_in(part) and @now == old @now + measure.length()
+  claim result.sum(stretch => stretch.length()) == measure.length()
   claim @playback(part) == play_stretches(old @playback(part), result)
 
   barline = @now + measure.length()
   var stretches = List<Stretch>()
   while @now < barline {
+    invariant @now == old @now + stretches.sum(stretch => stretch.length())
     invariant @playback(part) == play_stretches(old @playback(part), stretches)
 
     stretches.push(@next_stretch(part, barline - measure.time.length(), barline))
@@ -125,9 +124,55 @@ fn Cursor.advance(edit self, sound: Sound, origin: Int, limit: Int) -> Stretch {
   stretch
 }
 
+// Whether each stretch has values that last as long as it does.
+pub spec fn add_up(stretches: [Stretch], values: [List<Value>]) -> Bool {
+  values.size == stretches.size
+    and every i, stretch in stretches { values[i].sum(value => value.ticks) == stretch.length() }
+}
+
+fn tied(stretches: [Stretch], values: [List<Value>]) -> List<Piece> {
+  proved require add_up(stretches, values)
+  claim result.sum(piece => piece.value.ticks) == stretches.sum(stretch => stretch.length())
+  claim every before: Playback {
+    played = play_stretches(before, stretches)
+    played.has_bad_tie or play_pieces(before, result) == played
+  }
+
+  var pieces = List<Piece>()
+  for at, stretch in stretches {
+    invariant pieces.sum(piece => piece.value.ticks) == stretches[..at].sum(each => each.length())
+    invariant every before: Playback {
+      played = play_stretches(before, stretches[..at])
+      played.has_bad_tie or play_pieces(before, pieces) == played
+    }
+
+    push_tied(edit pieces, stretch.sound, values[at])
+  }
+
+  pieces
+}
+
 // A note's pieces are tied, and a rest's never are.
 fn push_tied(edit pieces: List<Piece>, sound: Sound, values: [Value]) {
+  proved require values.size > 0
+  claim pieces.sum(piece => piece.value.ticks)
+    == (old pieces).sum(piece => piece.value.ticks) + values.sum(value => value.ticks)
+  claim every before: Playback {
+    played = play_sound(play_pieces(before, old pieces), sound, values.sum(value => value.ticks))
+    played.has_bad_tie or play_pieces(before, pieces) == played
+  }
+
   for at, value in values {
+    spec length = values[..at].sum(each => each.ticks)
+
+    invariant pieces.sum(piece => piece.value.ticks)
+      == (old pieces).sum(piece => piece.value.ticks) + length
+    invariant at > 0 or pieces == old pieces
+    invariant at == 0 or every before: Playback {
+      played = play_sound(play_pieces(before, old pieces), sound, length)
+      played.has_bad_tie or play_pieces(before, pieces) == played
+    }
+
     pieces.push(Piece {
       sound: if at > 0 and sound is :struck(pitch) { :held(pitch) } else { sound },
       value,

@@ -83,8 +83,7 @@ pub spec fn lands_in(measures: [Measure], entry: Entry) -> Bool {
     :bar_mark(bar, label) => full_bar(measures, bar)?.mark?.bytes == label
     :bar_time(bar, time) => full_bar(measures, bar)?.time == time
     :bar_key(bar, key) => full_bar(measures, bar)?.key == key
-    :bar_beats(bar, units) =>
-      full_bar(measures, bar) is some(full) and units.sum() == full.time.beats
+    :bar_beats(bar, _) => full_bar(measures, bar) is not none
     :blank | :time(_) | :key(_) | :pickup(_) | :beats(_) | :part(_) | :note(_) | :unknown => true
   }
 }

@@ -5,7 +5,7 @@ import ./listing {
   lands_in, note_in, notes_under, part_names,
 }
 import ./music { Grouping, Key, Note, Pitch, Time, parse_grouping }
-import ./score { Change, Mark, Part, Plan, Score, is_within_limits }
+import ./score { Change, Mark, Measure, Part, Plan, Score, is_within_limits }
 
 pub table Problem | message: Str {
   unknown_line    | "expected time, key, pickup, beats, bar, part, or a pitch with its start and length"
@@ -48,6 +48,9 @@ pub fn parse(text: Str) -> Score {
   claim if succeeds {
     every entry in entries { lands_in(result.plan.measures(), entry) }
   }
+
+  // Each grouping adds up to the top number in force at its bar.
+  claim if succeeds { result.plan.groupings_add_up() }
 
   // The piece ends when its last note does.
   claim if succeeds { result.ends_with_its_notes() }
@@ -231,6 +234,7 @@ fn Draft.finish(self) -> Score {
     }
   }
 
+  claim if succeeds { result.plan.groupings_add_up() }
   claim if succeeds { result.ends_with_its_notes() }
   claim if succeeds { is_within_limits(result.plan.measures()) }
 
@@ -270,20 +274,36 @@ fn Draft.finish(self) -> Score {
     if number > last_bar { fail Mistake { line: change.line, problem: :bar_after_end } }
   }
 
-  for number, grouping in @groupings {
-    if number > last_bar {
-      fail Mistake { line: grouping.line, problem: :bar_after_end }
-    }
+  check_groupings(@groupings, plan, measures)
+  prove every bar: Int { plan.change_at(bar) == @change_at(bar) }
+  prove every bar, _ in @changes { bar <= last_bar }
+  prove every bar, _ in @groupings { bar <= last_bar }
+  prove every bar: Int, units: List<Int> {
+    plan.has_grouping(bar, units) == @has_grouping(bar, units)
+  }
 
-    in_force = if number == 0 { time } else { measures[measures.size - last_bar + number - 1].time }
-    if grouping.item.sum() != in_force.beats {
-      fail Mistake { line: grouping.line, problem: :wrong_sum }
+  Score { plan, parts }
+}
+
+fn check_groupings(groupings: Map<Int, Numbered<Grouping>>, plan: Plan, measures: [Measure]) {
+  proved require every i, measure in measures { measure.time == plan.time_at(plan.bar_number(i)) }
+  claim if succeeds {
+    every bar, grouping in groupings {
+      bar <= plan.bar_number(measures.size - 1) and grouping.item.sum() == plan.time_at(bar).beats
     }
   }
 
-  prove every bar: Int { plan.change_at(bar) == @change_at(bar) }
-  prove every bar, _ in @changes { bar <= last_bar }
-  Score { plan, parts }
+  for bar, grouping in groupings {
+    index = if plan.pickup is none { bar - 1 } else { bar }
+    if index >= measures.size {
+      fail Mistake { line: grouping.line, problem: :bar_after_end }
+    }
+
+    time = if bar == 0 { plan.time } else { measures[index].time }
+    if grouping.item.sum() != time.beats {
+      fail Mistake { line: grouping.line, problem: :wrong_sum }
+    }
+  }
 }
 
 fn Draft.line_of_last_note(self) -> Int? {

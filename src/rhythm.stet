@@ -1,14 +1,18 @@
 // Chooses the values for a bar's stretches so that the beats show. README.md numbers the rules.
-import ./bars { Stretch }
+import ./bars { Stretch, add_up }
 import ./lengths { Value, single_value, values_for }
 import ./pulse { Pulse }
 
 pub fn values_by_beats(pulse: Pulse, stretches: [Stretch]) -> List<List<Value>> {
+  claim add_up(stretches, result)
+
   var values = List<List<Value>>()
-  for at, in_tuplet in find_tuplets(pulse, stretches) {
-    stretch = stretches[at]
+  in_tuplet = find_tuplets(pulse, stretches)
+  for at, stretch in stretches {
+    invariant add_up(stretches[..at], values)
+
     values.push(
-      if in_tuplet { values_for(stretch.length()) } else { stretch_values(pulse, stretch) }
+      if in_tuplet[at] { values_for(stretch.length()) } else { stretch_values(pulse, stretch) }
     )
   }
 
@@ -50,6 +54,8 @@ fn is_tuplet(pulse: Pulse, run: [Stretch]) -> Bool {
 
 // Rule 1. A side that rule 2 has kept whole comes out as its one value.
 fn uncut_values(pulse: Pulse, side: Stretch) -> List<Value> {
+  claim result.sum(value => value.ticks) == side.length()
+
   var values = values_for(side.length())
   if not pulse.is_on_beat(side.start) and pulse.is_on_beat(side.end) { values.reverse() }
   values
@@ -57,8 +63,13 @@ fn uncut_values(pulse: Pulse, side: Stretch) -> List<Value> {
 
 // What's left once there's nothing more to cut. A long grouping would be too deep for recursion.
 fn sides(pulse: Pulse, stretch: Stretch) -> List<Stretch> {
+  claim result.sum(side => side.length()) == stretch.length()
+
   var done = List<Stretch>(), waiting: List<Stretch> = [stretch]
   while waiting.pop() is some(side) {
+    invariant done.sum(each => each.length()) + waiting.sum(each => each.length())
+      == stretch.length()
+
     if place_to_cut(pulse, side) is some(cut) {
       waiting.push(Stretch { ..side, start: cut })
       waiting.push(Stretch { ..side, end: cut })

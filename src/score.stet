@@ -74,6 +74,10 @@ pub spec fn Plan.has_grouping(self, bar: Int, units: [Int]) -> Bool {
   0 <= bar <= Int.max_value() and @groupings.get(bar) is some(grouping) and grouping == units
 }
 
+pub spec fn Plan.groupings_add_up(self) -> Bool {
+  every bar, grouping in @groupings { grouping.sum() == @time_at(bar).beats }
+}
+
 // When this bar ends. Bar 0 is the pickup, if there is one.
 spec fn Plan.end_of_bar(self, bar: Int) -> Int {
   if bar < 1 { @pickup else 0 } else { @end_of_bar(bar - 1) + @time_at(bar).length() }
