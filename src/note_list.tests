@@ -78,7 +78,7 @@ test "a valid list is accepted, in any order" (first: Sketch, second: Sketch, se
   expect parsed.parts == score.parts
   measures = score.plan.measures()
   expect parsed.plan.measures() == measures
-  expect pulses(parsed.plan, measures) == pulses(score.plan, measures)
+  expect pulses(parsed.plan) == pulses(score.plan)
 }
 
 test "a bar may be changed up to the last that any part reaches" {

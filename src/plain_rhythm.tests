@@ -121,7 +121,7 @@ const middle_c = Pitch { letter: :c, accidental: :natural, octave: 4 }
 
 fn expect_as_plain(plan: Plan, notes: List<Note>) {
   (measures, all) = (plan.measures(), plain_bars(plan))
-  laid_out = bars.lay_out(measures, Part { name: "Horn", notes }, pulse.pulses(plan, measures))
+  laid_out = bars.lay_out(measures, Part { name: "Horn", notes }, pulse.pulses(plan))
   expect laid_out.map(bar => bar.pieces) == all.map(bar => plain_pieces(all, bar, notes))
 }
 

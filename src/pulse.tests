@@ -31,7 +31,7 @@ expect Pulse(Time { beats: 7, unit: 8 }, [2, 2, 3]).beats
 // The grouping of each bar in two whole notes. The list's lines are separated by commas.
 fn groupings(lines: Str) -> Text {
   plan = note_list.parse("{lines.replace(", ", "\n")}\npart Horn\nC4 0 2").plan
-  pulses(plan, plan.measures()).map(pulse => pulse.text()).join(" | ")
+  pulses(plan).map(pulse => pulse.text()).join(" | ")
 }
 
 test groupings {

@@ -8,7 +8,7 @@ fn by_beats(plan: Str, notes: Str) -> Text {
   score =
     note_list.parse("{plan}, part Horn, C4 {notes.replace(", ", ", C4 ")}".replace(", ", "\n"))
   measures = score.plan.measures()
-  laid_out = bars.lay_out(measures, score.parts[0], beats.pulses(score.plan, measures))
+  laid_out = bars.lay_out(measures, score.parts[0], beats.pulses(score.plan))
   laid_out.map(bar => bar.pieces.map(piece => piece_text(piece)).join(" ")).join(" | ")
 }
 

@@ -65,6 +65,12 @@ pub spec fn Plan.key_at(self, bar: Int) -> Key {
   if bar < 1 { @key } else { @change_at(bar).key else @key_at(bar - 1) }
 }
 
+// A grouping lasts until a later bar has another, or a time. This is none where none is in force.
+pub spec fn Plan.grouping_at(self, bar: Int) -> Grouping? {
+  if 0 <= bar <= Int.max_value() and @groupings.get(bar) is some(grouping) { return grouping }
+  if bar < 1 or @change_at(bar).time is not none { none } else { @grouping_at(bar - 1) }
+}
+
 pub spec fn Plan.change_at(self, bar: Int) -> Change {
   if 1 <= bar <= Int.max_value() { @changes.get(bar) else Change {} } else { Change {} }
 }

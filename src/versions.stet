@@ -26,11 +26,7 @@ pub fn write_both(plan: Plan, part: Part, by_beats: Bool = false) -> Versions {
 
   // Each version is its own writer's, untouched.
   claim if succeeds {
-    laid_out = bars.lay_out(
-      plan.measures(),
-      part,
-      if by_beats { pulses(plan, plan.measures()) } else { none },
-    )
+    laid_out = bars.lay_out(plan.measures(), part, if by_beats { pulses(plan) } else { none })
     result.compact.text == shorthand.part_text(part.name, compact.write(laid_out))
   }
 
@@ -44,7 +40,7 @@ pub fn write_both(plan: Plan, part: Part, by_beats: Bool = false) -> Versions {
   }
 
   measures = plan.measures()
-  laid_out = bars.lay_out(measures, part, if by_beats { pulses(plan, measures) } else { none })
+  laid_out = bars.lay_out(measures, part, if by_beats { pulses(plan) } else { none })
   compact_text = shorthand.part_text(part.name, compact.write(laid_out))
   short = approve(compact_text, measures, part) catch misread {
     fail Disagreement { part: part.name, writer: :compact, misread }

@@ -32,7 +32,7 @@ test "the old reader needs every length, octave and accidental that's written" (
   set_time_limit(120s)
   (plan, part) = sketch.compose()
   measures = plan.measures()
-  written = compact.write(bars.lay_out(measures, part, each(none, pulses(plan, measures))))
+  written = compact.write(bars.lay_out(measures, part, each(none, pulses(plan))))
   for index, bar in written {
     for at in 0..bar.signs.size {
       for omission in Omission.all {
