@@ -21,6 +21,14 @@ pub data Stretch {
 
 pub fn Stretch.length(self) -> Length { @end - @start }
 
+// Whether they follow one another from `start` to `end`, with no gap.
+pub spec fn adjoin(stretches: [Stretch], start: Int, end: Int) -> Bool {
+  stretches.size > 0
+    and stretches[0].start == start
+    and stretches[stretches.size - 1].end == end
+    and every i in 1..stretches.size { stretches[i - 1].end == stretches[i].start }
+}
+
 // One note or rest on paper.
 pub data Piece { sound: Sound, value: Value }
 
@@ -89,11 +97,18 @@ fn Cursor.next_stretches(edit self, part: Part, measure: Measure) -> List<Stretc
   proved require @is_in(part)
   claim @is_in(part) and @now == old @now + measure.length()
   claim result.sum(stretch => stretch.length()) == measure.length()
+  claim adjoin(result, measure.time.length() - measure.length(), measure.time.length())
   claim @playback(part) == play_stretches(old @playback(part), result)
 
   barline = @now + measure.length()
   var stretches = List<Stretch>()
   while @now < barline {
+    invariant stretches.size == 0
+      or adjoin(
+        stretches,
+        measure.time.length() - measure.length(),
+        measure.time.length() - (barline - @now),
+      )
     invariant @now == old @now + stretches.sum(stretch => stretch.length())
     invariant @playback(part) == play_stretches(old @playback(part), stretches)
 
@@ -107,6 +122,7 @@ fn Cursor.next_stretches(edit self, part: Part, measure: Measure) -> List<Stretc
 fn Cursor.next_stretch(edit self, part: Part, origin: Int, barline: Int) -> Stretch {
   proved require @is_in(part) and @now < barline
   claim @is_in(part) and @now == old @now + result.length() and @now <= barline
+  claim result.start == old @now - origin and result.end == @now - origin
   claim @playback(part) == play_sound(old @playback(part), result.sound, result.length())
 
   note = part.notes.get(@finished) else return @advance(:rest, origin, barline)

@@ -60,13 +60,17 @@ fn all_values() -> List<Value> {
 
 // The value that shows this length by itself, if there is one.
 pub fn single_value(length: Length) -> Value? {
+  claim if result is some(value) { value.ticks == length }
+
   values_longest_first.first_where(value => value.ticks == length)
 }
 
 // The values that add up to this length, longest first.
 pub fn values_for(length: Length) -> List<Value> {
   claim result.sum(value => value.ticks) == length
+  claim if single_value(length) is some(value) { result == [value] }
 
+  if single_value(length) is some(value) { return [value] }
   var values = List<Value>(), left: Int = length
   while left > 0 {
     value = first_value(left)

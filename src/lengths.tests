@@ -51,5 +51,6 @@ test "a length's values come longest first" (ticks: u32) {
 test "a length that one value shows is written as that value" {
   for value in values_longest_first {
     expect single_value(value.ticks) == value and values_for(value.ticks) == [value]
+    expect first_value(value.ticks) == value
   }
 }

@@ -45,12 +45,7 @@ pub fn Pulse.is_on_beat(self, place: Int) -> Bool {
 // Those after `start` and before `end`.
 pub fn Pulse.beats_between(self, start: Int, end: Int) -> [Int] {
   require start < end
-  claim every beat in result { @beats.has(beat) and start < beat < end }
-  claim every beat in @beats {
-    if start < beat < end {
-      result.size > 0 and result[0] <= beat <= result[result.size - 1]
-    }
-  }
+  claim result == @beats.filter(beat => start < beat < end)
 
   @beats[@beats.partition_point(beat => beat <= start)..@beats.partition_point(beat => beat < end)]
 }
