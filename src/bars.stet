@@ -1,11 +1,12 @@
 // Lays a part out in bars. Gaps become rests, and a note that crosses a barline, or that no single
 // value can show, becomes tied notes.
+import ./beat_rules { are_stretches_of, is_stretch_of, is_written_by_beats }
 import ./lengths { Length, Value, values_for }
 import ./music { Pitch }
 import ./playback { Playback, Played, as_played, play, play_pieces, play_sound, play_stretches }
 import ./pulse { Pulse }
 import ./rhythm { values_by_beats }
-import ./score { Measure, Part, total_length }
+import ./score { Measure, Part, in_order, total_length }
 
 // A held pitch is tied to the piece before it.
 pub type Sound = rest | struck(Pitch) | held(Pitch)
@@ -45,10 +46,22 @@ pub fn lay_out(measures: [Measure], part: Part, pulses: List<Frozen<Pulse>>? = n
   // others.
   claim not play(result).has_bad_tie and play(result).notes == as_played(part.notes)
 
+  // **The beats show** in every bar, if there are pulses.
+  claim if pulses is some(all) {
+    all.size >= result.size and every i, bar in result {
+      is_written_by_beats(bar, all[i].value, part, total_length(measures[..i]))
+    }
+  }
+
   var bars = List<Bar>(), cursor = Cursor {}
   for at, measure in measures {
     invariant cursor.is_in(part) and cursor.now == total_length(measures[..at])
     invariant play(bars) == cursor.playback(part)
+    invariant if pulses is some(all) {
+      all.size >= bars.size and every i, bar in bars {
+        is_written_by_beats(bar, all[i].value, part, total_length(measures[..i]))
+      }
+    }
 
     pulse: Frozen<Pulse>? = if pulses is some(all) { all[at] } else { none }
     bars.push(cursor.next_bar(part, measure, pulse))
@@ -64,6 +77,10 @@ spec fn Cursor.is_in(self, part: Part) -> Bool {
   @finished <= part.notes.size
     and (@finished == 0 or part.notes[@finished - 1].end() <= @now)
     and (@finished == part.notes.size or @now < part.notes[@finished].end())
+}
+
+spec fn Cursor.is_within_note(self, part: Part) -> Bool {
+  part.notes.get(@finished) is some(note) and note.start < @now
 }
 
 // The part, cut off at the cursor.
@@ -82,6 +99,7 @@ fn Cursor.next_bar(edit self, part: Part, measure: Measure, pulse: Frozen<Pulse>
   proved require @is_in(part)
   claim @is_in(part) and @now == old @now + measure.length() and result.measure == measure
   claim @playback(part) == play_pieces(old @playback(part), result.pieces)
+  claim if pulse is some(beats) { is_written_by_beats(result, beats.value, part, old @now) }
 
   stretches = @next_stretches(part, measure)
   values = if pulse is some(beats) {
@@ -97,7 +115,7 @@ fn Cursor.next_stretches(edit self, part: Part, measure: Measure) -> List<Stretc
   proved require @is_in(part)
   claim @is_in(part) and @now == old @now + measure.length()
   claim result.sum(stretch => stretch.length()) == measure.length()
-  claim adjoin(result, measure.time.length() - measure.length(), measure.time.length())
+  claim are_stretches_of(result, part, measure, old @now)
   claim @playback(part) == play_stretches(old @playback(part), result)
 
   barline = @now + measure.length()
@@ -109,6 +127,11 @@ fn Cursor.next_stretches(edit self, part: Part, measure: Measure) -> List<Stretc
         measure.time.length() - measure.length(),
         measure.time.length() - (barline - @now),
       )
+    invariant @now == old @now or @now == barline or not @is_within_note(part)
+    invariant every stretch in stretches {
+      is_stretch_of(stretch, part, barline - measure.time.length(), old @now, barline)
+    }
+
     invariant @now == old @now + stretches.sum(stretch => stretch.length())
     invariant @playback(part) == play_stretches(old @playback(part), stretches)
 
@@ -124,7 +147,14 @@ fn Cursor.next_stretch(edit self, part: Part, origin: Int, barline: Int) -> Stre
   claim @is_in(part) and @now == old @now + result.length() and @now <= barline
   claim result.start == old @now - origin and result.end == @now - origin
   claim @playback(part) == play_sound(old @playback(part), result.sound, result.length())
+  claim @now == barline or not @is_within_note(part)
+  claim every from: Int {
+    if from == old @now or (from < old @now and not (old self).is_within_note(part)) {
+      is_stretch_of(result, part, origin, from, barline)
+    }
+  }
 
+  proof in_order(part)
   note = part.notes.get(@finished) else return @advance(:rest, origin, barline)
   if @now < note.start { return @advance(:rest, origin, min(note.start, barline)) }
 
@@ -148,6 +178,7 @@ pub spec fn add_up(stretches: [Stretch], values: [List<Value>]) -> Bool {
 
 fn tied(stretches: [Stretch], values: [List<Value>]) -> List<Piece> {
   proved require add_up(stretches, values)
+  claim result.map(piece => piece.value) == values.flat_map(each => each)
   claim result.sum(piece => piece.value.ticks) == stretches.sum(stretch => stretch.length())
   claim every before: Playback {
     played = play_stretches(before, stretches)
@@ -156,6 +187,7 @@ fn tied(stretches: [Stretch], values: [List<Value>]) -> List<Piece> {
 
   var pieces = List<Piece>()
   for at, stretch in stretches {
+    invariant pieces.map(piece => piece.value) == values[..at].flat_map(each => each)
     invariant pieces.sum(piece => piece.value.ticks) == stretches[..at].sum(each => each.length())
     invariant every before: Playback {
       played = play_stretches(before, stretches[..at])
@@ -171,6 +203,7 @@ fn tied(stretches: [Stretch], values: [List<Value>]) -> List<Piece> {
 // A note's pieces are tied, and a rest's never are.
 fn push_tied(edit pieces: List<Piece>, sound: Sound, values: [Value]) {
   proved require values.size > 0
+  claim pieces.map(piece => piece.value) == (old pieces).map(piece => piece.value) + values
   claim pieces.sum(piece => piece.value.ticks)
     == (old pieces).sum(piece => piece.value.ticks) + values.sum(value => value.ticks)
   claim every before: Playback {
@@ -183,6 +216,8 @@ fn push_tied(edit pieces: List<Piece>, sound: Sound, values: [Value]) {
 
     invariant pieces.sum(piece => piece.value.ticks)
       == (old pieces).sum(piece => piece.value.ticks) + length
+    invariant pieces.map(piece => piece.value)
+      == (old pieces).map(piece => piece.value) + values[..at]
     invariant at > 0 or pieces == old pieces
     invariant at == 0 or every before: Playback {
       played = play_sound(play_pieces(before, old pieces), sound, length)
