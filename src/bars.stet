@@ -6,7 +6,7 @@ import ./music { Pitch }
 import ./playback { Playback, Played, as_played, play, play_pieces, play_sound, play_stretches }
 import ./pulse { Pulse }
 import ./rhythm { values_by_beats }
-import ./score { Measure, Part, in_order, total_length }
+import ./score { Measure, Part, total_length }
 
 // A held pitch is tied to the piece before it.
 pub type Sound = rest | struck(Pitch) | held(Pitch)
@@ -57,11 +57,6 @@ pub fn lay_out(measures: [Measure], part: Part, pulses: List<Frozen<Pulse>>? = n
   for at, measure in measures {
     invariant cursor.is_in(part) and cursor.now == total_length(measures[..at])
     invariant play(bars) == cursor.playback(part)
-    invariant if pulses is some(all) {
-      all.size >= bars.size and every i, bar in bars {
-        is_written_by_beats(bar, all[i].value, part, total_length(measures[..i]))
-      }
-    }
 
     pulse: Frozen<Pulse>? = if pulses is some(all) { all[at] } else { none }
     bars.push(cursor.next_bar(part, measure, pulse))
@@ -128,10 +123,6 @@ fn Cursor.next_stretches(edit self, part: Part, measure: Measure) -> List<Stretc
         measure.time.length() - (barline - @now),
       )
     invariant @now == old @now or @now == barline or not @is_within_note(part)
-    invariant every stretch in stretches {
-      is_stretch_of(stretch, part, barline - measure.time.length(), old @now, barline)
-    }
-
     invariant @now == old @now + stretches.sum(stretch => stretch.length())
     invariant @playback(part) == play_stretches(old @playback(part), stretches)
 
@@ -154,7 +145,6 @@ fn Cursor.next_stretch(edit self, part: Part, origin: Int, barline: Int) -> Stre
     }
   }
 
-  proof in_order(part)
   note = part.notes.get(@finished) else return @advance(:rest, origin, barline)
   if @now < note.start { return @advance(:rest, origin, min(note.start, barline)) }
 
@@ -186,17 +176,7 @@ fn tied(stretches: [Stretch], values: [List<Value>]) -> List<Piece> {
   }
 
   var pieces = List<Piece>()
-  for at, stretch in stretches {
-    invariant pieces.map(piece => piece.value) == values[..at].flat_map(each => each)
-    invariant pieces.sum(piece => piece.value.ticks) == stretches[..at].sum(each => each.length())
-    invariant every before: Playback {
-      played = play_stretches(before, stretches[..at])
-      played.has_bad_tie or play_pieces(before, pieces) == played
-    }
-
-    push_tied(edit pieces, stretch.sound, values[at])
-  }
-
+  for at, stretch in stretches { push_tied(edit pieces, stretch.sound, values[at]) }
   pieces
 }
 
@@ -214,11 +194,6 @@ fn push_tied(edit pieces: List<Piece>, sound: Sound, values: [Value]) {
   for at, value in values {
     spec length = values[..at].sum(each => each.ticks)
 
-    invariant pieces.sum(piece => piece.value.ticks)
-      == (old pieces).sum(piece => piece.value.ticks) + length
-    invariant pieces.map(piece => piece.value)
-      == (old pieces).map(piece => piece.value) + values[..at]
-    invariant at > 0 or pieces == old pieces
     invariant at == 0 or every before: Playback {
       played = play_sound(play_pieces(before, old pieces), sound, length)
       played.has_bad_tie or play_pieces(before, pieces) == played

@@ -5,7 +5,7 @@ import ./old_programs { OldPrograms, Reading }
 import ./read_back {
   is_heard, is_passage, marked_bars, passage_was_read_back, was_read_back, whole_was_read_back,
 }
-import ./score { Mark, Measure, Part, in_order, total_length }
+import ./score { Mark, Measure, Part, total_length }
 
 // Only `approve` makes one of these, so holding one means that the old reader agreed with it.
 pub type Approved { pub readonly text: Text }
@@ -139,5 +139,11 @@ fn excerpt(measures: [Measure], part: Part, start: Int, end: Int) -> Reading {
       Note { pitch: note.pitch, start: from - start, length: min(note.end(), end) - from }
     }),
     begins_tied: heard.first() is some(note) and note.start < start,
+  }
+}
+
+proof fn in_order(part: Part) {
+  claim every j in 0..part.notes.size {
+    every i in 0..j { part.notes[i].end() <= part.notes[j].start }
   }
 }

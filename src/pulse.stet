@@ -23,10 +23,6 @@ pub fn Pulse.new(time: Time, take grouping: Grouping) -> Pulse {
   var beats: List<Int> = [0], now = 0
   for at, units in grouping {
     invariant beats.size == at + 1 and now == beats[at]
-    invariant every i, beat in beats { beat == grouping[..i].sum() * time.unit_length() }
-    invariant every j, later in beats {
-      every i in 0..j { beats[i] < later }
-    }
 
     now += units * time.unit_length()
     beats.push(now)

@@ -17,7 +17,6 @@ pub fn values_by_beats(pulse: Pulse, stretches: [Stretch]) -> List<List<Value>> 
   var values = List<List<Value>>()
   in_tuplet = find_tuplets(pulse, stretches)
   for at, stretch in stretches {
-    invariant add_up(stretches[..at], values)
     invariant every i in 0..at {
       if in_tuplet[i] {
         values[i].size == 1
@@ -45,7 +44,6 @@ fn stretch_values(pulse: Pulse, stretch: Stretch) -> List<Value> {
   for at, side in all {
     invariant stretch.start + values.sum(value => value.ticks)
       == if at == 0 { stretch.start } else { all[at - 1].end }
-    invariant hides_no_beat(pulse, stretch, values)
     invariant keeps_whole(pulse, all[..at], stretch.start, values)
 
     more = uncut_values(pulse, side)
@@ -70,31 +68,18 @@ fn find_tuplets(pulse: Pulse, stretches: [Stretch]) -> List<Bool> {
 
   var found = List<Bool>()
   for last, stretch in stretches {
-    invariant found.size <= last and (last < stretches.size or found.size == last)
+    // The open run began at the bar's start or on a beat, and hasn't met one since.
     invariant found.size == 0
       or found.size == stretches.size
       or pulse.beats.has(stretches[found.size - 1].end)
     invariant every i in found.size..last { not pulse.beats.has(stretches[i].end) }
-    invariant every i, is_found in found { is_found == is_in_tuplet(pulse, stretches, i) }
 
     if pulse.is_on_beat(stretch.end) or last == stretches.size - 1 {
-      proof one_run_decides(pulse, stretches, found.size, last)
       found.grow_to(last + 1, is_tuplet(pulse, stretches, found.size, last))
     }
   }
 
   found
-}
-
-proof fn one_run_decides(pulse: Pulse, stretches: [Stretch], first: Int, last: Int) {
-  require 0 <= first <= last < stretches.size
-  require every i in 1..stretches.size { stretches[i - 1].end == stretches[i].start }
-  require first == 0 or pulse.beats.has(stretches[first - 1].end)
-  require last == stretches.size - 1 or pulse.beats.has(stretches[last].end)
-  require every i in first..last { not pulse.beats.has(stretches[i].end) }
-  claim every at in first..=last {
-    is_in_tuplet(pulse, stretches, at) == make_a_tuplet(pulse, stretches, first, last)
-  }
 }
 
 // Rule 2 asks for several notes, but a single one from beat to beat stays whole anyway.

@@ -21,12 +21,6 @@ pub spec fn Score.ends_with_its_notes(self) -> Bool {
 pub data Part { name: Text, notes: List<Note> }
   where every i in 1..notes.size { notes[i - 1].end() <= notes[i].start }
 
-pub proof fn in_order(part: Part) {
-  claim every j in 0..part.notes.size {
-    every i in 0..j { part.notes[i].end() <= part.notes[j].start }
-  }
-}
-
 // What all the parts share.
 pub data Plan {
   time: Time,
