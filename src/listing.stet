@@ -88,6 +88,20 @@ pub spec fn lands_in(measures: [Measure], entry: Entry) -> Bool {
   }
 }
 
+pub proof fn obeyed_entry_lands(plan: Plan, measures: [Measure], entry: Entry) {
+  require obeys(plan, entry)
+  require every bar, _ in plan.changes { bar <= plan.bar_number(measures.size - 1) }
+  require every bar, _ in plan.groupings { bar <= plan.bar_number(measures.size - 1) }
+  require measures.first()?.pickup == plan.pickup
+  require every i, measure in measures {
+    measure.mark == plan.mark_at(plan.bar_number(i))
+      and measure.time == plan.time_at(plan.bar_number(i))
+      and measure.key == plan.key_at(plan.bar_number(i))
+  }
+
+  claim lands_in(measures, entry)
+}
+
 spec fn full_bar(measures: [Measure], number: Int) -> Measure? {
   index = if measures.first()?.pickup is none { number - 1 } else { number }
   if number >= 1 and index < measures.size { measures[index] } else { none }

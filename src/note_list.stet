@@ -2,7 +2,7 @@
 import ./lengths { Length, parse_ticks }
 import ./listing {
   Entry, entries_in, entry_in, grouping_entry, has_listed_notes, has_listed_settings, is_listed,
-  lands_in, note_in, notes_under, part_names,
+  lands_in, note_in, notes_under, obeyed_entry_lands, part_names,
 }
 import ./music { Grouping, Key, Note, Pitch, Time, parse_grouping }
 import ./score { Change, Mark, Measure, Part, Plan, Score, is_within_limits }
@@ -280,6 +280,12 @@ fn Draft.finish(self) -> Score {
   prove every bar, _ in @groupings { bar <= last_bar }
   prove every bar: Int, units: List<Int> {
     plan.has_grouping(bar, units) == @has_grouping(bar, units)
+  }
+
+  prove every entry: Entry {
+    if @obeys(entry) { lands_in(measures, entry) }
+  } by {
+    obeyed_entry_lands(plan, measures, entry)
   }
 
   Score { plan, parts }
