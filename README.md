@@ -95,13 +95,16 @@ A note's pieces are tied, and rests never are.
   spelling, octave, start and length. Nothing is rounded, and no line is passed over.
 - Each rehearsal mark, time and key lands on the bar that the list names. A mark is on no other bar,
   and a time or a key lasts until a later bar changes it.
+- The groupings are the listed ones. Each is at a bar that's there, and adds up to the top number in
+  force. It governs exactly the bars from its own to the next `beats` or `time` line, in every part.
+  Every other bar has its time's usual beats.
 - The bars hold every note, and there's no full bar after the last note has ended.
 - There are at most 100,000 full bars, and at most 200,000 whole notes with the last bar's rests.
 
 These go by the list's lines as src/listing.stet states them. That a valid list is accepted, and that
 a faulty one gets the right message, are only tested.
 
-**Writing a part,** up to the point where its bars are turned into text:
+**Writing a part,** with or without `--beats`, up to the point where its bars are turned into text:
 - Each full bar adds up exactly to its time signature. Only a pickup is short.
 - Playing the bars, with their ties, gives every note its spelling, octave, start and total length,
   and no other note.
@@ -112,6 +115,13 @@ a faulty one gets the right message, are only tested.
 - Each of the 15 keys has the sharps or flats of its major scale.
 
 These go by the shorthand's rules as src/inference.stet states them.
+
+**Writing by beats,** up to the same point:
+- No written note or rest crosses a beat, except as rule 2 allows.
+- Nothing that rule 2 allows is cut, whether it's a whole stretch or one side of a cut.
+
+These go by the rules as src/beat_rules.stet states them. They take the program's word for which
+lengths one value shows, and which values are tuplets.
 
 **Printing.** The old reader's check is made on every run. What's proved is that nothing gets round it:
 - No part is printed until both versions of every chosen part have come back from the old reader as
@@ -134,4 +144,7 @@ right notes and bars.
 - That each written length, such as `:4.`, lasts as long as the proofs count it. All of them are tried.
 - That the text itself has no needless mark, and that the old reader gets a part right from a mark all
   the way to the end.
-- Titles, line breaks, which values a length is split into, and the messages on standard error.
+- Which lengths one value shows, and which values are tuplets.
+- Which values a length is split into, and in what order. With `--beats`, they're compared with a slow
+  model of all three rules, on generated pieces and on every note in 48ths of a bar in eight times.
+- Titles, line breaks, and the messages on standard error.
