@@ -1,26 +1,35 @@
 # Notes
 
 ## Open questions
-- **Should a grouping have at most 32 beats?** The ticket sets no limit, so there's none. With
-  `--beats`, a rest may take a sign for every beat, so a grouping of thousands of beats that governs
-  thousands of bars can use up the machine's memory. Without a grouping, a bar has 32 beats at most.
+- **May a reminder change the accidental that's written on a later note in its bar?** The ticket says
+  that the other notes are written as today. But the old reader keeps any written accidental until the
+  barline, a reminder too. So for the next note struck in that bar on the same letter and octave,
+  rules 1 and 4 win. With no sharps or flats in the key, after a tied F sharp:
+  - An F natural gains a sign: `~F F` becomes `~F# Fn`. As `~F# F`, it would read back as F sharp.
+  - An F sharp loses one: `~F F#` becomes `~F# F`. `~F# F#` would read correctly too, but rule 4
+    forbids it. Should it keep its sign all the same?
 
 ## Rules that must always hold
 1. Every note reads back with the same spelling, octave, start and total length, and none is added.
 2. Each full bar adds up exactly to its time signature.
 3. A passage starting at a rehearsal mark reads correctly without anything before it.
-4. No octave, length or accidental is written that the reader would have inferred.
+4. No octave, length or accidental is written that the reader would have inferred, except for the
+   reminders of rule 10.
 5. A part that the old reader misreads is never printed.
 6. Each rehearsal mark, time and key lands on the bar that the list names.
 7. A run that succeeds prints every chosen part, once and in order, in the version that was asked for.
 8. With `--beats`, no written note or rest crosses a beat, except as README.md's second rule of rhythm
    allows, and nothing that it allows is cut. The rules above hold with `--beats` too.
 9. A grouping governs exactly the bars from its own to the next `beats` or `time` line, in every part.
+10. With `--remind`, every note tied over a barline shows its accidental in the new bar, unless it's the
+    one that the new bar's key gives that letter. The rules above hold with `--remind` too.
+11. Without `--remind`, there are no reminders, in the parts or in what the comparison counts.
 
 ## Other rules
 The shorthand:
 - An accidental doesn't reach other octaves. A tie carries one over the barline for the tied note
-  alone, and a later note in that bar goes back to the key.
+  alone, and a later note in that bar goes back to the key. But one that's written on the tied note,
+  as a reminder or at a rehearsal mark, lasts until the barline like any other.
 - The nearest octave is counted in letters, so there's never a draw.
 - The old reader forgets nothing at a rehearsal mark. So what follows a mark has to suit both a reader
   who starts there and one who started earlier.
@@ -52,7 +61,7 @@ The list:
   never rounded.
 - With no pickup, `bar 1 time`, `bar 1 key` or `bar 1 beats` wins over the opening one, which is then
   never used. An opening grouping still has to add up to the opening time's top number.
-- A grouping has no spaces in it.
+- A grouping has no spaces in it, and may have any number of beats.
 - A line of the list ends at LF or CR LF. Any other line break inside a line, such as a lone CR, is
   refused, even in a comment. One byte order mark may begin the list.
 - A mark, a change or a grouping after the last bar is refused. So is a part's name, or a setting,

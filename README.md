@@ -47,6 +47,9 @@ A grouping says how many units each beat has. It's one or more whole numbers abo
 the top number in force there. It lasts until a later bar has a `beats` or `time` line, even one that
 repeats the time, and bar 1 is later than the opening. It's never printed.
 
+A grouping may have any number of beats, but a very long one costs memory. With `--beats`, a rest may
+take a sign for every beat, so thousands of beats over thousands of bars can use up all there is.
+
 ## The shorthand
     = Violine
     3/4 (1#) pickup D5:4 | G:4. F:8 E D | C#:2. | ~C:4 C B |
