@@ -8,7 +8,9 @@ import ./lengths { Value }
 import ./music { Accidental, Key, Letter, Octave, Pitch, Time }
 import ./shorthand { Head, Sign, WrittenBar }
 
-pub fn write(bars: [Bar]) -> List<WrittenBar> {
+// With reminders, a note that's tied over a barline shows its accidental again, unless it's the
+// key's.
+pub fn write(bars: [Bar], with_reminders: Bool = false) -> List<WrittenBar> {
   // **It reads back,** from the top and from any rehearsal mark, with nothing before it.
   claim result.size == bars.size
   claim reads_as(result, bars)
@@ -31,7 +33,7 @@ pub fn write(bars: [Bar]) -> List<WrittenBar> {
       }
     }
 
-    written.push(known.write_bar(bar))
+    written.push(known.write_bar(bar, with_reminders))
   }
 
   written
@@ -66,7 +68,7 @@ spec fn Known.is_in_step_with(self, memory: Memory) -> Bool {
   }
 }
 
-fn Known.write_bar(edit self, bar: Bar) -> WrittenBar {
+fn Known.write_bar(edit self, bar: Bar, with_reminders: Bool) -> WrittenBar {
   claim every memory: Memory {
     if bar.measure.mark is not none or (old self).is_known_to(memory) {
       bar_reads_as(memory, result, bar) and @is_known_to(after_bar(memory, result))
@@ -98,13 +100,13 @@ fn Known.write_bar(edit self, bar: Bar) -> WrittenBar {
       }
     }
 
-    signs.push(@write_piece(piece, measure.key))
+    signs.push(@write_piece(piece, measure.key, may_remind: with_reminders and at == 0))
   }
 
   WrittenBar { mark: measure.mark, time, key, is_pickup: measure.pickup is not none, signs }
 }
 
-fn Known.write_piece(edit self, piece: Piece, key: Key) -> Sign {
+fn Known.write_piece(edit self, piece: Piece, key: Key, may_remind: Bool) -> Sign {
   proved require @key == key
   claim @time == old @time and @key == old @key
   claim every memory: Memory {
@@ -121,14 +123,14 @@ fn Known.write_piece(edit self, piece: Piece, key: Key) -> Sign {
 
   head: Head? = match piece.sound {
     :rest => none
-    :struck(pitch) => @write_head(pitch, key, is_tied: false)
-    :held(pitch) => @write_head(pitch, key, is_tied: true)
+    :struck(pitch) => @write_head(pitch, key, is_tied: false, may_remind)
+    :held(pitch) => @write_head(pitch, key, is_tied: true, may_remind)
   }
 
   Sign { head, value: unless_known(edit @value, piece.value) }
 }
 
-fn Known.write_head(edit self, pitch: Pitch, key: Key, is_tied: Bool) -> Head {
+fn Known.write_head(edit self, pitch: Pitch, key: Key, is_tied: Bool, may_remind: Bool) -> Head {
   var head = Head { is_tied, letter: pitch.letter, accidental: none, octave: none }
   is_near = @pitch is some(last) and (pitch.position() - last.position()).abs() <= 3
   if not is_near { head.octave = pitch.octave }
@@ -140,7 +142,9 @@ fn Known.write_head(edit self, pitch: Pitch, key: Key, is_tied: Bool) -> Head {
     @accidentals.get(pitch.position()) else key.accidental(pitch.letter)
   }
 
-  if inferred != pitch.accidental {
+  // A reminder is recorded, since the reader can't tell it from any other written accidental.
+  is_reminder = may_remind and is_tied and pitch.accidental != key.accidental(pitch.letter)
+  if inferred != pitch.accidental or is_reminder {
     head.accidental = pitch.accidental
     @accidentals[pitch.position()] = pitch.accidental
   }

@@ -4,7 +4,7 @@ import ./shorthand
 
 // Writes notes that follow one another, each a quarter long unless it has a length after a colon.
 // `plan` has the list's other lines, separated by commas.
-fn written(plan: Str, notes: Str) -> Text {
+fn written(plan: Str, notes: Str, with_reminders: Bool = false) -> Text {
   var list = "{plan.replace(", ", "\n")}\npart Horn\n", eighths = 0
   for word in notes.words() {
     (pitch, count) = word.cut(':')
@@ -14,7 +14,8 @@ fn written(plan: Str, notes: Str) -> Text {
   }
 
   score = note_list.parse(list)
-  text = shorthand.part_text("Horn", write(layout.lay_out(score.plan.measures(), score.parts[0])))
+  bars = layout.lay_out(score.plan.measures(), score.parts[0])
+  text = shorthand.part_text("Horn", write(bars, with_reminders))
   text.trim_prefix("= Horn\n").trim_end()
 }
 
@@ -58,4 +59,31 @@ test "a line may be 80 columns wide, and no more" {
   notes = "C4 ".repeat(17)
   expect written("time 1/4, bar 1 mark Abc", notes).lines().map(line => line.size) == [80, 3]
   expect written("time 1/4, bar 1 mark Abcd", notes).lines().map(line => line.size) == [77, 7]
+}
+
+fn reminded(plan: Str, notes: Str) -> Text { written(plan, notes, with_reminders: true) }
+
+test "a reminder follows each barline that a note is tied over, and no tie within a bar" {
+  expect reminded("time 5/8", "F#4:15") == "5/8 (0) F#4:2 ~F:8 | ~F#:2 ~F:8 | ~F#:2 ~F:8 |"
+  expect reminded("time 1/4, pickup 1/8", "Bbb4:3") == "1/4 (0) pickup Bbb4:8 | ~Bbb:4 |"
+}
+
+test "a reminder is left out only if it's the accidental of the new bar's key" {
+  expect reminded("time 1/4, key 1#", "F#4:4 F4:4 C4:4")
+    == "1/4 (1#) F4:4 | ~F | Fn | ~Fn | C | ~C |"
+  expect reminded("time 1/4, bar 2 key 1#, bar 3 key 0", "F#4:6")
+    == "1/4 (0) F#4:4 | (1#) ~F | (0) ~F# |"
+  expect reminded("time 1/4, bar 2 key 1#", "F4:4") == "1/4 (0) F4:4 | (1#) ~Fn |"
+}
+
+test "with reminders, a tied note at a rehearsal mark still shows even the key's accidental" {
+  expect reminded("time 1/4, key 1#, bar 2 mark A", "F#4:6")
+    == "1/4 (1#) F4:4 |\n[A] 1/4 (1#) ~F#4:4 | ~F |"
+}
+
+test "a reminder lasts until the barline, in its own octave" {
+  expect reminded("time 3/4", "F#4:8 F4 F4") == "3/4 (0) F#4:2. | ~F#:4 Fn F |"
+  expect reminded("time 3/4", "F#4:8 G4 F#4") == "3/4 (0) F#4:2. | ~F#:4 G F |"
+  expect reminded("time 3/4", "F#4:8 F5 F#3 F#4:6") == "3/4 (0) F#4:2. | ~F#:4 F5 F#3 | F#4:2. |"
+  expect reminded("time 2/4, key 1b", "B4:6 Bb4") == "2/4 (1b) Bn4:2 | ~Bn:4 Bb |"
 }
