@@ -21,8 +21,9 @@ tmp/main, and needs the folder main.foreign beside it.
 
 The parts go to standard output, and the comparison to standard error. `--part Violine` writes just
 one part, and `--old` prints the verbose version instead. `--beats` writes the compact version so that
-the beats show, and that's then the one that is checked and counted, even with `--old`. With no file,
-it reads standard input.
+the beats show, and `--remind` shows an accidental again after a tie over a barline. With either or
+both, that's then the version that is checked and counted, even with `--old`. With no file, it reads
+standard input.
 
 It exits with 1 for a mistake in the notes, 2 for a wrong option or a file that can't be read, 3 if
 output was lost, and 4 if the old reader misread either version. Most of its time goes to the Python:
@@ -67,6 +68,19 @@ to the one before it.
 | Length | `:4` is a quarter and `:12` a triplet eighth, with up to two dots | That of the last note or rest, with its dots |
 | Octave | `0` to `9`. Middle C is `C4` | The one within a fourth of the last pitch, counting letters |
 | Accidental | `bb`, `b`, `n`, `#` or `##` | The last one written in this bar for that letter and octave, or else the key's. A tied note keeps that of the note it's tied to |
+
+## Reminders
+With `--remind`, an F sharp that's held over a barline is `F#:4 | ~F#` and not `F#:4 | ~F`, which a
+proofreader might take for F natural. The verbose version stays the same.
+
+The first piece of a tied note after each barline shows its accidental, unless it's the one that the
+new bar's key gives that letter. So in two flats it's `En:4 | ~En`, but `B:4 | ~B`. Pieces tied within a
+bar get no reminder. A tied note at a rehearsal mark always shows its accidental, as it does without
+the option.
+
+Like any written accidental, a reminder lasts until the barline. So if that bar has another note on the
+same letter and octave, an F natural is written `~F# Fn`, and an F sharp `~F# F`. Nothing else changes,
+except where the lines break.
 
 ## Writing by beats
 With `--beats`, a full bar of 9/8 is `C:2. ~C:4.` and not `C:1 ~C:8`. The verbose version stays the same.

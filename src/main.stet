@@ -1,4 +1,4 @@
-// shorthand [--part NAME] [--beats] [--old] [NOTES]
+// shorthand [--part NAME] [--beats] [--remind] [--old] [NOTES]
 //
 // Prints the parts of a note list in the shop's shorthand, and on standard error how they compare
 // with the old writer's.
@@ -17,10 +17,14 @@ import ./versions { Versions }
 // or `bar 9 beats 3+2` from that bar on. The numbers add up to the time signature's top number, and
 // last until a later bar has a `beats` or `time` line.
 //
+// With --remind, a note that's tied over a barline shows its accidental again, as in `F#:4 | ~F#`,
+// unless it's the one that the new bar's key gives that letter.
+//
 data Options {
   notes: cli.File?,  // the list of notes, or else standard input
   part: Text?,       // write only this part
   beats: Bool,       // write the compact version's rhythms so that the beats show
+  remind: Bool,      // show the accidental again after a tie over a barline
   old: Bool,         // print the old verbose writer's version instead
 }
 
@@ -76,19 +80,26 @@ fn chosen_parts(take parts: List<Part>, wanted: Text?) -> List<Part> {
   parts
 }
 
-spec fn was_written(both: Versions, plan: Plan, part: Part, by_beats: Bool) -> Bool {
-  any versions.write_both(given_plan, given_part, given_beats) returned written {
+spec fn was_written(
+  both: Versions,
+  plan: Plan,
+  part: Part,
+  by_beats: Bool,
+  with_reminders: Bool,
+) -> Bool {
+  any versions.write_both(given_plan, given_part, given_beats, given_reminders) returned written {
     identical(given_plan, plan)
       and given_part == part
       and given_beats == by_beats
+      and given_reminders == with_reminders
       and written == both
   }
 }
 
-fn write_parts(plan: Plan, parts: [Part], by_beats: Bool) -> List<Versions> {
+fn write_parts(plan: Plan, parts: [Part], by_beats: Bool, with_reminders: Bool) -> List<Versions> {
   claim if succeeds {
     result.size == parts.size and every i, both in result {
-      was_written(both, plan, parts[i], by_beats)
+      was_written(both, plan, parts[i], by_beats, with_reminders)
         and was_read_back(both.compact.text, plan.measures(), parts[i])
         and was_read_back(both.verbose.text, plan.measures(), parts[i])
     }
@@ -97,12 +108,12 @@ fn write_parts(plan: Plan, parts: [Part], by_beats: Bool) -> List<Versions> {
   var written = List<Versions>()
   for at, part in parts {
     invariant written.size == at and every i, both in written {
-      was_written(both, plan, parts[i], by_beats)
+      was_written(both, plan, parts[i], by_beats, with_reminders)
         and was_read_back(both.compact.text, plan.measures(), parts[i])
         and was_read_back(both.verbose.text, plan.measures(), parts[i])
     }
 
-    both = versions.write_both(plan, part, by_beats) catch e {
+    both = versions.write_both(plan, part, by_beats, with_reminders) catch e {
       fail Failure { cause: :misread, message: e.message() }
     }
 
@@ -129,10 +140,11 @@ fn run(options: Options) {
     any read_score(file) returned score {
       chosen = asked_for(score.parts, options.part)
       file == options.notes and printed.size == chosen.size and every i, part in chosen {
-        any versions.write_both(plan, given, by_beats) returned both {
+        any versions.write_both(plan, given, by_beats, with_reminders) returned both {
           identical(plan, score.plan)
             and given == part
             and by_beats == options.beats
+            and with_reminders == options.remind
             and printed[i] == if options.old { both.verbose } else { both.compact }
         }
       }
@@ -149,7 +161,7 @@ fn run(options: Options) {
   }
 
   Score { plan, parts } = read_score(options.notes)
-  written = write_parts(plan, chosen_parts(parts, options.part), options.beats)
+  written = write_parts(plan, chosen_parts(parts, options.part), options.beats, options.remind)
   print_parts(written.map(both => if options.old { both.verbose } else { both.compact }))
   for both in written { io.print_error(both.summary) }
 }

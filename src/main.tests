@@ -188,3 +188,61 @@ test "the help explains --beats and the lines that give a grouping" with scenari
     expect help.contains("beats 2+2+3") and help.contains("bar 9 beats 3+2")
   })
 }
+
+const held_sharp = "time 3/4, part Violine, E5 0 1/2, F#5 1/2 1/2, G5 1 1/2"
+
+test "an accidental is shown again after a barline with --remind, and only then" with scenarios {
+  oboe = "time 2/4, key 2b, part Oboe, Bb4 0 3/4, E5 3/4 1/2, Dbb5 5/4 1/2"
+  viola = "time 2/4, key 1#, bar 2 key 0, bar 3 key 1b, part Viola, "
+    + "F#4 0 3/4, Bb4 3/4 1/2, A4 5/4 1/4"
+  with_tool(() => {
+    expect printed("", held_sharp) == "= Violine\n3/4 (0) E5:2 F#:4 | ~F G:2 |\n"
+    expect printed("--remind", held_sharp) == "= Violine\n3/4 (0) E5:2 F#:4 | ~F# G:2 |\n"
+    expect printed("--remind", oboe) == "= Oboe\n2/4 (2b) B4:2 | ~B:4 En | ~En Dbb | ~Dbb r |\n"
+    expect printed("--remind", viola) == "= Viola\n2/4 (1#) F4:2 | (0) ~F#:4 Bb | (1b) ~B A |\n"
+  })
+}
+
+test "reminders count towards a line's 80 columns" with scenarios {
+  with_tool(() => {
+    expect printed("--remind", "time 4/4, part Bass, Eb2 0 14")
+      == "= Bass\n4/4 (0) Eb2:1 |{" ~Eb |".repeat(10)}\n~Eb | ~Eb | ~Eb |\n"
+  })
+}
+
+test "--remind works with --beats and --part" with scenarios {
+  horn = "time 9/8, part Horn, G#3 0 21/8, A3 21/8 3/8"
+  winds = "time 3/4, key 1#, pickup 1/4, bar 2 mark A, part Fagott, G2 0 1, "
+    + "part Flöte, C#5 0 3/4, F#5 3/4 1/2, G5 5/4 1/2"
+  with_tool(() => {
+    expect printed("--remind --beats", horn)
+      == "= Horn\n9/8 (0) G#3:2. ~G:4. | ~G#:2. ~G:4. | ~G# A r |\n"
+    expect printed("--part Flöte --remind", winds)
+      == "= Flöte\n3/4 (1#) pickup C#5:4 | ~C#:2 F:4 |\n[A] 3/4 (1#) ~F#5:4 G:2 |\n"
+  })
+}
+
+test "with --old too, it's the version with reminders that's checked and counted" with scenarios {
+  with_tool(() => {
+    expect run_command("--remind --old", input: held_sharp.replace(", ", "\n")) == CommandResult {
+      stdout: "= Violine\n3/4 (0) En5:2 F#5:4 |\n3/4 (0) ~F#5:4 Gn5:2 |\n",
+      stderr: "Violine: both versions read back correctly (3 notes, 0 marks); compact 40 characters, verbose 55\n",
+    }
+
+    expect OldPrograms.read.calls[0].args.text == "= Violine\n3/4 (0) E5:2 F#:4 | ~F# G:2 |\n"
+  })
+}
+
+test "a natural after a reminder of a sharp still reads back as a natural" with scenarios {
+  with_tool(() => {
+    expect printed("--remind", "time 2/4, part Horn, F#4 0 3/4, F4 3/4 1/4")
+      == "= Horn\n2/4 (0) F#4:2 | ~F#:4 Fn |\n"
+  })
+}
+
+test "the help explains --remind" with scenarios {
+  with_tool(() => {
+    help = run_command("--help").stdout
+    expect help.contains("show the accidental again") and help.contains("F#:4 | ~F#")
+  })
+}

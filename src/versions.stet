@@ -15,7 +15,12 @@ pub data Versions { compact: Approved, verbose: Approved, summary: Text }
 pub type Writer = compact | verbose
 pub data Disagreement { part: Text, writer: Writer, misread: Misread }
 
-pub fn write_both(plan: Plan, part: Part, by_beats: Bool = false) -> Versions {
+pub fn write_both(
+  plan: Plan,
+  part: Part,
+  by_beats: Bool = false,
+  with_reminders: Bool = false,
+) -> Versions {
   require part.notes.all(note => note.end() <= plan.end)
 
   // **Both versions are checked against this part's own notes, and the plan's bars.**
@@ -27,7 +32,7 @@ pub fn write_both(plan: Plan, part: Part, by_beats: Bool = false) -> Versions {
   // Each version is its own writer's, untouched.
   claim if succeeds {
     laid_out = bars.lay_out(plan.measures(), part, if by_beats { pulses(plan) } else { none })
-    result.compact.text == shorthand.part_text(part.name, compact.write(laid_out))
+    result.compact.text == shorthand.part_text(part.name, compact.write(laid_out, with_reminders))
   }
 
   claim if succeeds {
@@ -41,7 +46,7 @@ pub fn write_both(plan: Plan, part: Part, by_beats: Bool = false) -> Versions {
 
   measures = plan.measures()
   laid_out = bars.lay_out(measures, part, if by_beats { pulses(plan) } else { none })
-  compact_text = shorthand.part_text(part.name, compact.write(laid_out))
+  compact_text = shorthand.part_text(part.name, compact.write(laid_out, with_reminders))
   short = approve(compact_text, measures, part) catch misread {
     fail Disagreement { part: part.name, writer: :compact, misread }
   }
