@@ -1,6 +1,9 @@
 import ./bars as layout
 import ./note_list
+import ./pulse { pulses }
+import ./score { Part }
 import ./shorthand
+import ./sketches { Sketch }
 
 // Writes notes that follow one another, each a quarter long unless it has a length after a colon.
 // `plan` has the list's other lines, separated by commas.
@@ -86,4 +89,38 @@ test "a reminder lasts until the barline, in its own octave" {
   expect reminded("time 3/4", "F#4:8 G4 F#4") == "3/4 (0) F#4:2. | ~F#:4 G F |"
   expect reminded("time 3/4", "F#4:8 F5 F#3 F#4:6") == "3/4 (0) F#4:2. | ~F#:4 F5 F#3 | F#4:2. |"
   expect reminded("time 2/4, key 1b", "B4:6 Bb4") == "2/4 (1b) Bn4:2 | ~Bn:4 Bb |"
+}
+
+// A slow model, which adds reminders to a part that was written without them. It finds the ties
+// from the part's own notes.
+fn add_reminders(take signed: List<WrittenBar>, bars: [Bar], part: Part) -> List<WrittenBar> {
+  for index, bar in bars {
+    barline = bars[..index].sum(earlier => earlier.measure.length())
+    tied = part.notes.first_where(note => note.start < barline < note.end()) else continue
+    Pitch { letter, accidental, octave } = tied.pitch
+    if accidental == bar.measure.key.accidental(letter) { continue }
+    set_accidental(edit signed[index].signs[0], accidental)
+    for at, piece in bar.pieces {
+      if piece.sound is :struck(next) and next.letter == letter and next.octave == octave {
+        shown: Accidental? = if next.accidental == accidental { none } else { next.accidental }
+        set_accidental(edit signed[index].signs[at], shown)
+        break
+      }
+    }
+  }
+
+  signed
+}
+
+fn set_accidental(edit sign: Sign, accidental: Accidental?) {
+  edit head = sign.head else panic("a rest has no accidental")
+  head.accidental = accidental
+}
+
+test "reminders change nothing else but the accidental of the next note that they reach" (
+  sketch: Sketch,
+) {
+  (plan, part) = sketch.compose()
+  bars = layout.lay_out(plan.measures(), part, each(none, pulses(plan)))
+  expect write(bars, with_reminders: true) == add_reminders(write(bars), bars, part)
 }

@@ -43,7 +43,7 @@ test "what's printed for any list reads back as its parts" (
   set_time_limit(120s)
   score = compose_duet(first, second)
   with_tool(() => {
-    for option in ["", "--old", "--beats"] {
+    for option in ["", "--old", "--beats", "--remind", "--remind --beats"] {
       ran = run_command(option, input: note_list_for(score, seed))
       texts = ran.stdout.split_text("\n\n")
       expect ran.exit_code == 0 and texts.size == score.parts.size

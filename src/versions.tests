@@ -3,21 +3,21 @@ import ./sketches { Omission, Sketch, without }
 
 test "both versions of any piece read back as its notes" (sketch: Sketch) {
   (plan, part) = sketch.compose()
-  both = write_both(plan, part, by_beats: each(false, true))
+  both = write_both(plan, part, by_beats: each(false, true), with_reminders: each(false, true))
   expect old_programs.read(both.compact.text).notes == part.notes
   expect old_programs.read(both.verbose.text).notes == part.notes
 }
 
-test "the verbose version takes no notice of --beats or of groupings" (sketch: Sketch) {
+test "the verbose version takes no notice of --beats, --remind or groupings" (sketch: Sketch) {
   (plan, part) = sketch.compose()
-  expect write_both(plan, part, by_beats: true).verbose.text
+  expect write_both(plan, part, by_beats: true, with_reminders: each(false, true)).verbose.text
     == write_both(Plan { ..plan, groupings: Map() }, part).verbose.text
 }
 
 // The command itself only reads as far as the next mark.
 test "from any mark to the end, the two versions read alike" (sketch: Sketch) {
   (plan, part) = sketch.compose()
-  both = write_both(plan, part, by_beats: each(false, true))
+  both = write_both(plan, part, by_beats: each(false, true), with_reminders: each(false, true))
   for measure in plan.measures() {
     mark = measure.mark else continue
     expect read_from(mark, both.compact.text) == read_from(mark, both.verbose.text)

@@ -17,6 +17,9 @@ printf 'time 4/4\npart Horn\nC4 99999 1\n' | "$PROGRAM" > parts
 test "$(grep -o '|' parts | wc -l)" -eq 100000
 printf 'time 3/4\npart Horn\nC4 1/8 599998/8\n' | "$PROGRAM" --beats > parts
 test "$(grep -o '|' parts | wc -l)" -eq 100000
+printf 'time 4/4\npart Horn\nF#4 0 100000\n' | "$PROGRAM" --remind > parts
+test "$(grep -o '~F# |' parts | wc -l)" -eq 99999
+test -z "$(awk 'length > 80' parts)"
 
 # The longest grouping that's allowed, which cuts a rest 100,000 times.
 grouping=$(yes 1 | head -n 100000 | paste -sd+)

@@ -52,7 +52,7 @@ for number, notes in enumerate(parts):
         lines.append(f"{letter}{SIGNS[semitones]}{octave} {start} {length}")
 Path("notes").write_text("\n".join(lines))
 
-for options in [], ["--beats"]:
+for options in [], ["--beats"], ["--remind"]:
     run = subprocess.run([os.environ["PROGRAM"], *options, "notes"], capture_output=True, text=True)
     assert run.returncode == 0, run.stderr
     for text, notes in zip(run.stdout.split("\n\n"), parts, strict=True):
