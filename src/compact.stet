@@ -18,14 +18,16 @@ pub fn write(bars: [Bar], with_reminders: Bool = false) -> List<WrittenBar> {
     if bar.measure.mark is not none { reads_as(result[start..], bars[start..]) }
   }
 
-  // **It's compact.** Every length, octave and accidental that's written is needed.
-  claim has_nothing_to_spare(result)
+  // **It's compact.** Every length, octave and accidental that's written is needed, but for the
+  // reminders that were asked for.
+  claim has_nothing_to_spare(result, with_reminders)
 
   var written = List<WrittenBar>(), known = Known {}
   for at, bar in bars {
     invariant written.size == at
     invariant known.is_known_to(after_bars(written)) and reads_as(written, bars[..at])
-    invariant known.misses_nothing_in(after_passage(written)) and has_nothing_to_spare(written)
+    invariant known.misses_nothing_in(after_passage(written))
+      and has_nothing_to_spare(written, with_reminders)
     invariant every start in 0..at {
       if bars[start].measure.mark is not none {
         known.is_known_to(after_bars(written[start..]))
@@ -77,7 +79,7 @@ fn Known.write_bar(edit self, bar: Bar, with_reminders: Bool) -> WrittenBar {
 
   claim every memory: Memory {
     if (old self).misses_nothing_in(memory) {
-      bar_needs_its_marks(restart(memory, result.mark), result)
+      bar_needs_its_marks(restart(memory, result.mark), result, with_reminders)
         and @misses_nothing_in(after_bar(restart(memory, result.mark), result))
     }
   }
@@ -117,7 +119,7 @@ fn Known.write_piece(edit self, piece: Piece, key: Key, may_remind: Bool) -> Sig
 
   claim every memory: Memory {
     if (old self).is_in_step_with(memory) and (old self).misses_nothing_in(memory) {
-      needs_its_marks(memory, result) and @misses_nothing_in(after_sign(memory, result))
+      needs_its_marks(memory, result, may_remind) and @misses_nothing_in(after_sign(memory, result))
     }
   }
 

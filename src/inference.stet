@@ -103,10 +103,10 @@ pub spec fn last_marked(marked: [Pitch], letter: Letter, octave: Octave) -> Acci
 }
 
 // Whether leaving out any one length, octave or accidental would mislead a reader who started at
-// the latest rehearsal mark.
-pub spec fn has_nothing_to_spare(written: [WrittenBar]) -> Bool {
+// the latest rehearsal mark. Reminders are let off, if they were asked for.
+pub spec fn has_nothing_to_spare(written: [WrittenBar], with_reminders: Bool) -> Bool {
   every i, bar in written {
-    bar_needs_its_marks(restart(after_passage(written[..i]), bar.mark), bar)
+    bar_needs_its_marks(restart(after_passage(written[..i]), bar.mark), bar, with_reminders)
   }
 }
 
@@ -119,20 +119,21 @@ pub spec fn restart(memory: Memory, mark: Mark?) -> Memory {
   if mark is none { memory } else { blank() }
 }
 
-pub spec fn bar_needs_its_marks(before: Memory, written: WrittenBar) -> Bool {
+pub spec fn bar_needs_its_marks(before: Memory, written: WrittenBar, with_reminders: Bool) -> Bool {
   every i, sign in written.signs {
-    needs_its_marks(after_signs(open_bar(before, written), written.signs[..i]), sign)
+    memory = after_signs(open_bar(before, written), written.signs[..i])
+    needs_its_marks(memory, sign, may_remind: with_reminders and i == 0)
   }
 }
 
-pub spec fn needs_its_marks(memory: Memory, sign: Sign) -> Bool {
+pub spec fn needs_its_marks(memory: Memory, sign: Sign, may_remind: Bool) -> Bool {
   is_same_or_misleads(memory, sign, Sign { ..sign, value: none })
     and if sign.head is some(head) {
+      is_reminder =
+        may_remind and head.is_tied and head.accidental != memory.key?.accidental(head.letter)
+      unsigned = Sign { ..sign, head: Head { ..head, accidental: none } }
       is_same_or_misleads(memory, sign, Sign { ..sign, head: Head { ..head, octave: none } })
-        and is_same_or_misleads(memory, sign, Sign {
-          ..sign,
-          head: Head { ..head, accidental: none },
-        })
+        and (is_reminder or is_same_or_misleads(memory, sign, unsigned))
     } else {
       true
     }
