@@ -121,14 +121,16 @@ A note's pieces are tied, and rests never are.
 These go by the list's lines as src/listing.stet states them. That a valid list is accepted, and that
 a faulty one gets the right message, are only tested.
 
-**Writing a part,** with or without `--beats`, up to the point where its bars are turned into text:
+**Writing a part,** with or without `--beats` and `--remind`, up to the point where its bars are turned into text:
 - Each full bar adds up exactly to its time signature. Only a pickup is short.
 - Playing the bars, with their ties, gives every note its spelling, octave, start and total length,
   and no other note.
 - By the rules above, the compact version reads back as those bars. So does everything from any
   rehearsal mark to the end, with nothing before it.
 - Leaving out any one more length, octave or accidental would mislead or stop a reader who started at
-  the latest mark.
+  the latest mark. The only exception is a reminder with `--remind`, so without it there are none.
+- With `--remind`, every note that's tied over a barline shows its accidental in the new bar, unless
+  it's the key's. Someone who knows only the key gets the accidental right for any note that opens a bar.
 - Each of the 15 keys has the sharps or flats of its major scale.
 
 These go by the shorthand's rules as src/inference.stet states them.
@@ -159,8 +161,10 @@ right notes and bars.
   letters, every letter in every key, and every accidental on every letter, tied or not, and on
   generated pieces.
 - That each written length, such as `:4.`, lasts as long as the proofs count it. All of them are tried.
-- That the text itself has no needless mark, and that the old reader gets a part right from a mark all
-  the way to the end.
+- That the text itself has no needless mark without `--remind`, that it shows the reminders with it,
+  and that the old reader gets a part right from a mark all the way to the end.
+- That `--remind` changes nothing more than "Reminders" says. It's compared with a slow model on
+  generated pieces.
 - Which lengths one value shows, and which values are tuplets.
 - Which values a length is split into, and in what order. With `--beats`, they're compared with a slow
   model of all three rules, on generated pieces and on every note in 48ths of a bar in eight times.

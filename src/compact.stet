@@ -22,6 +22,16 @@ pub fn write(bars: [Bar], with_reminders: Bool = false) -> List<WrittenBar> {
   // reminders that were asked for.
   claim has_nothing_to_spare(result, with_reminders)
 
+  // **It reminds,** after every barline that a note is tied over.
+  claim if with_reminders {
+    every i, bar in bars { has_reminder(result[i], bar) }
+  }
+
+  // So a proofreader who starts at any barline doesn't mistake the accidental of the note there.
+  claim if with_reminders {
+    every i, bar in bars { opens_plainly(result[i], bar) }
+  }
+
   var written = List<WrittenBar>(), known = Known {}
   for at, bar in bars {
     invariant written.size == at
@@ -39,6 +49,27 @@ pub fn write(bars: [Bar], with_reminders: Bool = false) -> List<WrittenBar> {
   }
 
   written
+}
+
+// Whether a note that's tied into this bar shows its accidental there, unless it's the key's.
+spec fn has_reminder(written: WrittenBar, bar: Bar) -> Bool {
+  :held(pitch) = bar.pieces.first()?.sound else return true
+  pitch.accidental == bar.measure.key.accidental(pitch.letter)
+    or written.signs.first()?.head?.accidental == pitch.accidental
+}
+
+spec fn opens_plainly(written: WrittenBar, bar: Bar) -> Bool {
+  written.signs.first() is some(sign)
+    and bar.pieces.first() is some(piece)
+    and reads_by_key(sign, piece, bar.measure.key)
+}
+
+// Whether someone who knows only the key gets this sign's letter and accidental right.
+spec fn reads_by_key(sign: Sign, piece: Piece, key: Key) -> Bool {
+  :struck(pitch) | :held(pitch) = piece.sound else return sign.head is none
+  sign.head is some(head)
+    and head.letter == pitch.letter
+    and (head.accidental else key.accidental(head.letter)) == pitch.accidental
 }
 
 // What every reader is sure to know, whichever rehearsal mark they started at.
@@ -84,6 +115,8 @@ fn Known.write_bar(edit self, bar: Bar, with_reminders: Bool) -> WrittenBar {
     }
   }
 
+  claim if with_reminders { has_reminder(result, bar) and opens_plainly(result, bar) }
+
   measure = bar.measure
   if measure.mark is not none { self = Known {} }
   time = unless_known(edit @time, measure.time)
@@ -101,6 +134,9 @@ fn Known.write_bar(edit self, bar: Bar, with_reminders: Bool) -> WrittenBar {
         }
       }
     }
+
+    invariant at > 0 or @accidentals.size == 0
+    invariant if with_reminders and at > 0 { reads_by_key(signs[0], bar.pieces[0], measure.key) }
 
     signs.push(@write_piece(piece, measure.key, may_remind: with_reminders and at == 0))
   }
@@ -122,6 +158,8 @@ fn Known.write_piece(edit self, piece: Piece, key: Key, may_remind: Bool) -> Sig
       needs_its_marks(memory, result, may_remind) and @misses_nothing_in(after_sign(memory, result))
     }
   }
+
+  claim if may_remind and (old @accidentals).size == 0 { reads_by_key(result, piece, key) }
 
   head: Head? = match piece.sound {
     :rest => none
