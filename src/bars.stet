@@ -123,6 +123,8 @@ fn Cursor.next_stretches(edit self, part: Part, measure: Measure) -> List<Stretc
         measure.time.length() - (barline - @now),
       )
     invariant @now == old @now or @now == barline or not @is_within_note(part)
+
+    // The stretches last as long as the cursor has moved, so in the end they fill the bar.
     invariant @now == old @now + stretches.sum(stretch => stretch.length())
     invariant @playback(part) == play_stretches(old @playback(part), stretches)
 

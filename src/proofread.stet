@@ -125,6 +125,7 @@ fn excerpt(measures: [Measure], part: Part, start: Int, end: Int) -> Reading {
   // The notes are in order, so the two searches find all those that sound in the passage.
   proof in_order(part)
   prove heard == notes.filter(note => start < note.end() and note.start < end) by {
+    // The notes before `first` have ended by the time the passage starts.
     prove notes[..first].filter(note => start < note.end() and note.start < end) == []
 
     // Just as none before `first` sounds, none from `next` on does.
