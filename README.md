@@ -107,65 +107,60 @@ Barlines cut notes and rests into stretches, and then:
 A note's pieces are tied, and rests never are.
 
 ## What's proved
+The proofs go by this page's rules, as they're restated in src/listing.stet (the list),
+src/inference.stet (the shorthand), src/beat_rules.stet (the beats) and src/read_back.stet (the check).
+
 **Reading the list.** If a list is accepted:
 - Its parts are the listed ones, in order. Each has exactly the notes listed under it, with their
   spelling, octave, start and length. Nothing is rounded, and no line is passed over.
 - Each rehearsal mark, time and key lands on the bar that the list names. A mark is on no other bar,
   and a time or a key lasts until a later bar changes it.
-- The groupings are the listed ones. Each is at a bar that's there, and adds up to the top number in
-  force. It governs exactly the bars from its own to the next `beats` or `time` line, in every part.
+- The groupings are the listed ones. Each is at a bar that the piece has, and adds up to the top number
+  in force. It governs exactly the bars from its own to the next `beats` or `time` line, in every part.
   Every other bar has its time's usual beats.
 - The bars hold every note, and there's no full bar after the last note has ended.
-- There are at most 100,000 full bars, and at most 200,000 whole notes with the last bar's rests.
+- There are at most 100,000 full bars. With the last bar's rests, they last at most 200,000 whole notes.
 
-These go by the list's lines as src/listing.stet states them. That a valid list is accepted, and that
-a faulty one gets the right message, are only tested.
-
-**Writing a part,** with or without `--beats` and `--remind`, up to the point where its bars are turned into text:
+**Writing the compact version,** with or without `--beats` and `--remind`. These proofs cover which
+notes, rests and signs go in each bar, and stop before those are turned into text.
 - Each full bar adds up exactly to its time signature. Only a pickup is short.
 - Playing the bars, with their ties, gives every note its spelling, octave, start and total length,
   and no other note.
-- By the rules above, the compact version reads back as those bars. So does everything from any
-  rehearsal mark to the end, with nothing before it.
-- Leaving out any one more length, octave or accidental would mislead or stop a reader who started at
-  the latest mark. The only exception is a reminder with `--remind`, so without it there are none.
+- A reader who follows the rules under "The shorthand" gets those bars back, from the top or from any
+  rehearsal mark with nothing before it.
+- Every length, octave and accidental that's written is needed by a reader who started at the latest
+  rehearsal mark, or at the top if there's been none. The only exceptions are `--remind`'s reminders.
 - With `--remind`, every note that's tied over a barline shows its accidental in the new bar, unless
-  it's the key's. Someone who knows only the key gets the accidental right for any note that opens a bar.
+  it's the key's. So with that option, the key is all you need to get a bar's opening accidental right.
+- With `--beats`, no written note or rest crosses a beat, except as rule 2 of "Writing by beats" allows.
+  Nothing that the rule allows is cut, whether it's a whole stretch or one side of a cut.
 - Each of the 15 keys has the sharps or flats of its major scale.
 
-These go by the shorthand's rules as src/inference.stet states them.
-
-**Writing by beats,** up to the same point:
-- No written note or rest crosses a beat, except as rule 2 allows.
-- Nothing that rule 2 allows is cut, whether it's a whole stretch or one side of a cut.
-
-These go by the rules as src/beat_rules.stet states them. They take the program's word for which
-lengths one value shows, and which values are tuplets.
-
-**Printing.** The old reader's check is made on every run. What's proved is that nothing gets round it:
+**Printing.** That the text has the right notes and bars is checked on every run, by the old reader,
+and isn't proved. What's proved is that nothing gets round that check:
 - No part is printed until both versions of every chosen part have come back from the old reader as
-  that part's own notes and bars. That goes for the whole text, and for each passage from one mark to
-  the next, read by itself. src/read_back.stet says what has to come back.
-- If a run gets past its options and exits with 0, it has printed every chosen part, once and in
-  order, in the version that was asked for, and nothing else.
-
-That a correct part passes the check, so that anything is printed at all, is only tested.
-
-**Checked on every run, and not proved:** that the text, as opposed to the bars behind it, has the
-right notes and bars.
+  that part's own notes and bars. That goes for the whole text, and for each passage from one rehearsal
+  mark to the next, read by itself.
+- If a run gets past its options and exits with 0, it has written every chosen part to standard output,
+  once and in order, in the version that was asked for. It has written nothing else there.
 
 **Only tested:**
-- The two Python programs, and src/old_programs.py, which converts their values. Nothing is proved
-  about any Python, and the proofs about printing take its answers as the old reader's.
+- That a valid list is accepted, and that a correct part passes the check, so that anything is printed
+  at all.
+- All the Python: the old reader, the verbose writer, and src/old_programs.py, which converts their
+  values. The proofs about printing trust its answers.
 - That the old reader follows the same rules as the proofs. The two are compared on every pair of
   letters, every letter in every key, and every accidental on every letter, tied or not, and on
   generated pieces.
-- That each written length, such as `:4.`, lasts as long as the proofs count it. All of them are tried.
-- That the text itself has no needless mark without `--remind`, that it shows the reminders with it,
-  and that the old reader gets a part right from a mark all the way to the end.
+- That the printed text has no needless length, octave or accidental without `--remind`, and shows the
+  reminders with it. The check on every run wouldn't notice either fault.
+- That the old reader gets a part right from a rehearsal mark all the way to the end.
 - That `--remind` changes nothing more than "Reminders" says. It's compared with a slow model on
   generated pieces.
-- Which lengths one value shows, and which values are tuplets.
+- The table of values, which the proofs trust: which lengths one value such as `:4.` shows, how long
+  each value lasts, and which are tuplets.
 - Which values a length is split into, and in what order. With `--beats`, they're compared with a slow
-  model of all three rules, on generated pieces and on every note in 48ths of a bar in eight times.
-- Titles, line breaks, and the messages on standard error.
+  model of all three rules, on generated pieces and on every note in 48ths of a bar, in eight time
+  signatures.
+- Titles, line breaks, and all that goes to standard error: the comparison, and the message for each
+  mistake.
