@@ -1,13 +1,7 @@
 # Notes
 
 ## Open questions
-- **May a reminder change the accidental that's written on a later note in its bar?** The ticket says
-  that the other notes are written as today. But the old reader keeps any written accidental until the
-  barline, a reminder too. So for the next note struck in that bar on the same letter and octave,
-  rules 1 and 4 win. With no sharps or flats in the key, after a tied F sharp:
-  - An F natural gains a sign: `~F F` becomes `~F# Fn`. As `~F# F`, it would read back as F sharp.
-  - An F sharp loses one: `~F F#` becomes `~F# F`. `~F# F#` would read correctly too, but rule 4
-    forbids it. Should it keep its sign all the same?
+None.
 
 ## Rules that must always hold
 1. Every note reads back with the same spelling, octave, start and total length, and none is added.
@@ -29,7 +23,8 @@
 The shorthand:
 - An accidental doesn't reach other octaves. A tie carries one over the barline for the tied note
   alone, and a later note in that bar goes back to the key. But one that's written on the tied note,
-  as a reminder or at a rehearsal mark, lasts until the barline like any other.
+  as a reminder or at a rehearsal mark, lasts until the barline like any other. So after the reminder
+  `~F#`, a later F sharp in that bar is `~F# F`, and an F natural is `~F# Fn`.
 - The nearest octave is counted in letters, so there's never a draw.
 - The old reader forgets nothing at a rehearsal mark. So what follows a mark has to suit both a reader
   who starts there and one who started earlier.

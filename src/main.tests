@@ -240,6 +240,14 @@ test "a natural after a reminder of a sharp still reads back as a natural" with 
   })
 }
 
+test "a reminder lasts until the barline, so a later sharp loses its sign" with scenarios {
+  list = "time 3/4, part Violine, F#5 0 1, F#5 1 1/2, bar 3 key 1#, "
+    + "part Viola, F#4 0 1, F4 1 1/2, F#4 3/2 3/4"
+  violin = "= Violine\n3/4 (0) F#5:2. | ~F#:4 F:2 | (1#) r:2. |\n"
+  viola = "= Viola\n3/4 (0) F#4:2. | ~F#:4 Fn:2 | (1#) F:2. |\n"
+  with_tool(() => { expect printed("--remind", list) == "{violin}\n{viola}" })
+}
+
 test "the help explains --remind" with scenarios {
   with_tool(() => {
     help = run_command("--help").stdout
