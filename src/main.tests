@@ -72,6 +72,16 @@ test "each refusal has its message and exit code" with scenarios {
   })
 }
 
+test "an opening setting among the notes is refused, and doesn't change every part" with scenarios {
+  advice = "an opening time, key, pickup or beats line belongs before the first part"
+  with_tool(() => {
+    expect run_command("", input: "time 4/4\npart Flöte\nF4 0 1\npart Klarinette\nkey 2#\nG4 0 1\n")
+      == refusal(1, "line 5: {advice}")
+    expect run_command("", input: "time 3/4\npart Horn\npickup 1/4\nC4 0 1\n")
+      == refusal(1, "line 3: {advice}")
+  })
+}
+
 test "asking for two parts is refused, so that the first isn't silently left out" with scenarios {
   with_tool(() => {
     expect run_command("duet --part Horn --part Pauken")
