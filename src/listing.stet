@@ -43,6 +43,21 @@ pub spec fn notes_under(entries: [Entry], name: [u8]) -> [Note] {
     + if last is :note(note) and part_names(above).last() == name { [note] } else { [] }
 }
 
+// No line that sets how the piece opens has a part line above it.
+pub spec fn opens_before_its_parts(entries: [Entry]) -> Bool {
+  every at, entry in entries {
+    if is_opening(entry) { part_names(entries[..at]).size == 0 }
+  }
+}
+
+pub spec fn is_opening(entry: Entry) -> Bool {
+  match entry {
+    :time(_) | :key(_) | :pickup(_) | :beats(_) => true
+    :bar_mark(_, _) | :bar_time(_, _) | :bar_key(_, _) | :bar_beats(_, _) => false
+    :blank | :part(_) | :note(_) | :unknown => false
+  }
+}
+
 // The plan has every setting that's listed, and no others, except that the key is 0 by default.
 pub spec fn has_listed_settings(plan: Plan, entries: [Entry]) -> Bool {
   (every entry in entries { obeys(plan, entry) })

@@ -2,7 +2,7 @@
 import ./lengths { Length, parse_ticks }
 import ./listing {
   Entry, entries_in, entry_in, grouping_entry, has_listed_notes, has_listed_settings, is_listed,
-  lands_in, note_in, notes_under, obeyed_entry_lands, part_names,
+  lands_in, note_in, notes_under, obeyed_entry_lands, opens_before_its_parts, part_names,
 }
 import ./music { Grouping, Key, Note, Pitch, Time, parse_grouping }
 import ./score { Change, Mark, Measure, Part, Plan, Score, is_within_limits }
@@ -48,6 +48,9 @@ pub fn parse(text: Str) -> Score {
   claim if succeeds {
     every entry in entries { lands_in(result.plan.measures(), entry) }
   }
+
+  // **No line among the notes changes how the piece opens.**
+  claim if succeeds { opens_before_its_parts(entries) }
 
   // Each grouping adds up to the top number in force at its bar.
   claim if succeeds { result.plan.groupings_add_up() }
