@@ -18,6 +18,7 @@ None.
 10. With `--remind`, every note tied over a barline shows its accidental in the new bar, unless it's the
     one that the new bar's key gives that letter. The rules above hold with `--remind` too.
 11. Without `--remind`, there are no reminders, in the parts or in what the comparison counts.
+12. No list is accepted with an opening setting after its first `part` line.
 
 ## Other rules
 The shorthand:
@@ -56,6 +57,8 @@ The list:
   never rounded.
 - With no pickup, `bar 1 time`, `bar 1 key` or `bar 1 beats` wins over the opening one, which is then
   never used. An opening grouping still has to add up to the opening time's top number.
+- An opening line after the first `part` line is refused for standing there, even if it also repeats
+  an earlier one or has a wrong value.
 - A grouping has no spaces in it, and may have any number of beats.
 - A line of the list ends at LF or CR LF. Any other line break inside a line, such as a lone CR, is
   refused, even in a comment. One byte order mark may begin the list.

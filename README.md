@@ -40,6 +40,10 @@ about 20 seconds for 100,000 notes.
 | `part Violine` | The notes below belong to this part |
 | `F#5 5/8 1/8` | A note's pitch, start and length. `F5` is F natural in any key |
 
+The opening `time`, `key`, `pickup` and `beats` lines belong before the first `part` line, and one that
+comes after it is a mistake. To change the key halfway, write `bar 9 key 2b`. Lines that begin with
+`bar` may stand anywhere.
+
 Starts and lengths are in whole notes, and starts count from the beginning of the piece, including any
 pickup. Gaps become rests, and `%` begins a comment. The notes have to end within 100,000 full bars
 and 100,000 whole notes, and a time signature's top number can't be more than 100,000.
@@ -113,6 +117,7 @@ src/inference.stet (the shorthand), src/beat_rules.stet (the beats) and src/read
 **Reading the list.** If a list is accepted:
 - Its parts are the listed ones, in order. Each has exactly the notes listed under it, with their
   spelling, octave, start and length. Nothing is rounded, and no line is passed over.
+- No opening `time`, `key`, `pickup` or `beats` line comes after its first `part` line.
 - Each rehearsal mark, time and key lands on the bar that the list names. A mark is on no other bar,
   and a time or a key lasts until a later bar changes it.
 - The groupings are the listed ones. Each is at a bar that the piece has, and adds up to the top number

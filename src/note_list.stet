@@ -2,7 +2,8 @@
 import ./lengths { Length, parse_ticks }
 import ./listing {
   Entry, entries_in, entry_in, grouping_entry, has_listed_notes, has_listed_settings, is_listed,
-  lands_in, note_in, notes_under, obeyed_entry_lands, opens_before_its_parts, part_names,
+  is_opening, lands_in, note_in, notes_under, obeyed_entry_lands, opens_before_its_parts,
+  part_names,
 }
 import ./music { Grouping, Key, Note, Pitch, Time, parse_grouping }
 import ./score { Change, Mark, Measure, Part, Plan, Score, is_within_limits }
@@ -20,6 +21,7 @@ pub table Problem | message: Str {
   bad_mark        | "a rehearsal mark is made of ASCII letters and digits"
   bad_name        | "a part needs a name, with no control characters"
   repeated        | "an earlier line has already given this"
+  late_opening    | "an opening time, key, pickup or beats line belongs before the first part"
   no_part         | "a note needs a part line above it"
   overlap         | "this note starts before an earlier one in its part has ended"
   long_pickup     | "a pickup has to be shorter than a full bar"
@@ -64,7 +66,7 @@ pub fn parse(text: Str) -> Score {
   var draft = Draft {}
   for index, line in text.lines() {
     invariant not entries[..index].has(:unknown) and draft.has_notes_of(entries[..index])
-    invariant draft.has_settings_of(entries[..index])
+    invariant draft.has_settings_of(entries[..index]) and opens_before_its_parts(entries[..index])
 
     if has_line_break(line.trim()) { fail Mistake { line: index + 1, problem: :bad_ending } }
     (content, _) = line.cut('%')
@@ -147,8 +149,13 @@ fn Draft.add(edit self, content: Str, line: Int) {
     }
   }
 
+  claim if succeeds and entry_in(content) is some(entry) and is_opening(entry) {
+    (old @parts).is_empty()
+  }
+
   match content.words().list() {
     [] => {}
+    ["time" | "key" | "pickup" | "beats", _] if not @parts.is_empty() => fail Problem.late_opening
     ["time", time] => set_once(edit @time, parse_time(time))
     ["key", key] => set_once(edit @key, parse_key(key))
     ["pickup", length] => set_once(edit @pickup, Numbered { line, item: parse_length(length) })

@@ -4,7 +4,7 @@ import ./score { Measure }
 import ./sketches { Sketch, compose_duet, note_list_for }
 
 const sample = """
-  % Lines may come in any order, and so may a part's notes.
+  % The lines above the parts may come in any order, and so may a part's notes.
   bar 2 mark A
   time 3/4
   key 1b
@@ -94,9 +94,9 @@ test "a start that has lost its slash is refused, and isn't written as a million
   expect mistake_in("time 3/4\npart Horn\nC4 1234516 1/16\nD4 0 1/4")?.line == 3
 }
 
-// The problem with a piece of one part, whose other lines are separated by commas.
+// The problem with a piece of one note, whose other lines are separated by commas.
 fn problem_with_piece(lines: Str) -> Problem? {
-  mistake_in("part Horn\n{lines.replace(", ", "\n")}")?.problem
+  mistake_in(lines.replace("C4", "part Horn, C4").replace(", ", "\n"))?.problem
 }
 
 test problem_with_piece {
@@ -142,19 +142,48 @@ test problem_with {
   "D4 1/4 0"       => :bad_length
   "D4 1/4 1/17"    => :bad_length
   "bar 1 time 4"   => :bad_time
-  "key D"          => :bad_key
+  "bar 1 key D"    => :bad_key
   "bar 0 mark B"   => :bad_bar
   "bar 1 mark B]"  => :bad_mark
   "part"           => :bad_name
   "part a\x1bb"    => :bad_name
   "part Horn"      => :repeated
-  "time 2/4"       => :repeated
+  "time 2/4"       => :late_opening
+  "key D"          => :late_opening
+  "pickup 1/2"     => :late_opening
   "bar 1 mark B"   => :repeated
   "C4 0 1/4"       => :overlap
   "E4 0 1/4"       => :overlap
   "E4 1/8 1/4"     => :overlap
-  "pickup 1/2"     => :long_pickup
   "bar 2 mark B"   => :bar_after_end
+}
+
+// The problem with a line that comes just before the first part.
+fn problem_with_opening(line: Str) -> Problem? {
+  mistake = try mistake_in("time 2/4\n{line}\npart Horn\nC4 0 1/4")
+  expect mistake.line == 2
+  mistake.problem
+}
+
+test problem_with_opening {
+  "key 2#"     => none
+  "key D"      => :bad_key
+  "time 2/4"   => :repeated
+  "pickup 1/2" => :long_pickup
+}
+
+test "an opening line may stand anywhere above the first part, and nowhere below it" {
+  var lines = sample.lines().map(line => "{line}")
+  moved = each("time 3/4", "key 1b", "pickup 1/4", "beats 2+1")
+  lines.retain(line => line != moved)
+  at = each(0..=lines.size)
+  is_late = lines[..at].any(line => line.starts_with("part"))
+  lines.insert(at, moved)
+  if is_late {
+    expect mistake_in(lines.join("\n")) == Mistake { line: at + 1, problem: :late_opening }
+  } else {
+    expect parse(lines.join("\n")) == parse(sample)
+  }
 }
 
 // The mistake in a list of these lines, which are separated by commas, and a note in bar 3.

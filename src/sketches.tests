@@ -106,10 +106,11 @@ pub fn compose_duet(first: Sketch, second: Sketch) -> Score {
   }
 }
 
-// Writes a valid list of notes for a score. Each part's notes are shuffled, and the other lines
-// are scattered among them.
+// Writes a valid list of notes for a score. The opening lines are shuffled, and so are each part's
+// notes. The other lines are scattered among them all.
 pub fn note_list_for(score: Score, seed: u64) -> Text {
-  var lines = List<Text>(), rng = random.new(seed)
+  var lines = opening_lines(score.plan), rng = random.new(seed)
+  rng.shuffle(edit lines)
   for part in score.parts {
     var notes = part.notes.map(note => note_line(note))
     rng.shuffle(edit notes)
@@ -117,7 +118,7 @@ pub fn note_list_for(score: Score, seed: u64) -> Text {
     lines.append(notes)
   }
 
-  for line in setting_lines(score.plan) + ["", "% C4 0 1"] {
+  for line in bar_lines(score.plan) + ["", "% C4 0 1"] {
     lines.insert(rng.below(lines.size + 1), line)
   }
 
@@ -135,11 +136,16 @@ fn fraction(ticks: Int) -> Text {
   if common == whole_note { "{ticks / common}" } else { "{ticks / common}/{whole_note / common}" }
 }
 
-// A sketch may have changes after its last bar, which a list may not.
-fn setting_lines(plan: Plan) -> List<Text> {
+fn opening_lines(plan: Plan) -> List<Text> {
   var lines: List<Text> = ["time {plan.time.text()}", "key {plan.key.text()}"]
   if plan.pickup is some(length) { lines.push("pickup {fraction(length)}") }
   if plan.groupings.get(0) is some(grouping) { lines.push(grouping_line(grouping)) }
+  lines
+}
+
+// A sketch may have changes after its last bar, which a list may not.
+fn bar_lines(plan: Plan) -> List<Text> {
+  var lines = List<Text>()
   for bar in 1..=plan.measures().count(measure => measure.pickup is none) {
     if plan.groupings.get(bar) is some(grouping) {
       lines.push("bar {bar} {grouping_line(grouping)}")
