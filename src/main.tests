@@ -138,6 +138,29 @@ fn printed(options: Str, lines: Str) -> Text {
   ran.stdout
 }
 
+const five_in_three = "C4 0 3/20, D4 3/20 3/20, E4 3/10 3/20, F4 9/20 3/20, G4 3/5 3/20"
+
+test "five notes in the time of three are five values, and other lengths get no dotted tuplet"
+    with scenarios {
+  harp = "time 3/4, part Harfe, {five_in_three}, A4 9/10 3/20, G4 21/20 9/20, F4 3/2 7/12, "
+    + "E4 25/12 1/6, D4 9/4 13/20, C4 29/10 1/10"
+  with_tool(() => {
+    expect printed(each("", "--remind"), harp)
+      == "= Harfe\n3/4 (0) C4:10. D E F G | r A G:4 ~G:5 | F:2 ~F:12 E:6 | D:2 ~D:10 ~D:20 C:10 |\n"
+  })
+}
+
+test "with --beats, those five stay whole, but a lone one that crosses a beat is cut"
+    with scenarios {
+  harp = "time 3/4, bar 2 time 6/8, bar 3 time 3/4, part Harfe, {five_in_three}, A4 3/4 3/40, "
+    + "G4 33/40 3/40, F4 9/10 3/40, E4 39/40 3/40, D4 21/20 3/40, C4 9/8 3/8, D4 3/2 3/20, "
+    + "E4 33/20 3/20, F4 9/5 1/5"
+  with_tool(() => {
+    expect printed("--beats", harp)
+      == "= Harfe\n3/4 (0) C4:10. D E F G | 6/8 A:20. G F E D C:4. | 3/4 D:10. E:10 ~E:20 F:5 r:4 |\n"
+  })
+}
+
 const nine_eight = "time 9/8, part Horn, C4 0 9/8, D4 9/8 5/8, part Pauken"
 
 test "with --beats, notes and rests are cut so that the beats show" with scenarios {
