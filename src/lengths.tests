@@ -54,3 +54,14 @@ test "a length that one value shows is written as that value" {
     expect first_value(value.ticks) == value
   }
 }
+
+test "a tuplet value has a dot only if it's the whole length, and never has two" (
+  count: u8,
+  index: u16,
+) {
+  unit = values_longest_first[Int(index) % values_longest_first.size]
+  values = values_for((Int(count) + 1) * unit.ticks)
+  for value in values {
+    expect not value.is_tuplet() or value.dots == 0 or (value.dots == 1 and values.size == 1)
+  }
+}
