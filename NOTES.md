@@ -19,6 +19,8 @@ None.
     one that the new bar's key gives that letter. The rules above hold with `--remind` too.
 11. Without `--remind`, there are no reminders, in the parts or in what the comparison counts.
 12. No list is accepted with an opening setting after its first `part` line.
+13. Without `--beats`, whatever one value with at most one dot can show within a bar is written as one
+    value in the compact version.
 
 ## Other rules
 The shorthand:
@@ -40,8 +42,6 @@ The shorthand:
 Writing by beats:
 - The start of a pickup isn't a barline, so it's on a beat only if it would be in a full bar. A rest
   that fills a pickup doesn't fill a full bar.
-- A tuplet value is one whose number isn't a power of two, such as `:3`, `:6` or `:20`. A dotted value
-  never is.
 - The notes of a tuplet may be part of a longer run of that value: of five `:6` from a barline in 4/4,
   the first three are one. A rest, another value or a note that's tied over a barline is never in one.
 - A grouping decides whether a bar has four beats, and so a middle, and whether every beat is one unit.

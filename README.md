@@ -73,6 +73,16 @@ to the one before it.
 | Octave | `0` to `9`. Middle C is `C4` | The one within a fourth of the last pitch, counting letters |
 | Accidental | `bb`, `b`, `n`, `#` or `##` | The last one written in this bar for that letter and octave, or else the key's. A tied note keeps that of the note it's tied to |
 
+## Values
+A tuplet value is one whose number isn't a power of two, such as `:3`, `:10` or `:20`. In the compact
+version, a length that's one and a half times a tuplet value is that value with one dot, unless an
+undotted value shows it. So five notes in a bar of 3/4 are `C4:10. D E F G`, but an eighth is `:8` and
+never `:12.`. That goes for notes and rests, with any options.
+
+No tuplet value gets two dots, and a length that needs several values never uses a dotted tuplet:
+13/20 is `:2`, `:10` and `:20`. Without `--beats`, whatever one value with at most one dot can show within a
+bar is written as one value.
+
 ## Reminders
 With `--remind`, an F sharp that's held over a barline is `F#:4 | ~F#` and not `F#:4 | ~F`, which a
 proofreader might take for F natural. The verbose version stays the same.
@@ -108,7 +118,9 @@ Barlines cut notes and rests into stretches, and then:
    if it crosses that. Otherwise it's cut at the first beat inside it if it starts off a beat, and else
    at the last.
 
-A note's pieces are tied, and rests never are.
+A note's pieces are tied, and rests never are. A dotted tuplet value counts as one value, and as a
+tuplet value. So five `:10.` that fill a bar of 3/4 stay whole, but a lone one that crosses a beat
+there is cut.
 
 ## What's proved
 The proofs go by this page's rules, as they're restated in src/listing.stet (the list),
@@ -163,7 +175,8 @@ and isn't proved. What's proved is that nothing gets round that check:
 - That `--remind` changes nothing more than "Reminders" says. It's compared with a slow model on
   generated pieces.
 - The table of values, which the proofs trust: which lengths one value such as `:4.` shows, how long
-  each value lasts, and which are tuplets.
+  each value lasts, and which are tuplets. Every length that a value with at most one dot can show is
+  tried, as a note and as a rest.
 - Which values a length is split into, and in what order. With `--beats`, they're compared with a slow
   model of all three rules, on generated pieces and on every note in 48ths of a bar, in eight time
   signatures.

@@ -34,9 +34,12 @@ pub fn Value.text(self) -> Text { "{@division}{".".repeat(@dots)}" }
 
 pub fn Value.is_tuplet(self) -> Bool { 256 % @division != 0 }
 
+fn Value.is_dotted_tuplet(self) -> Bool { @dots > 0 and @is_tuplet() }
+
 const values_longest_first: List<Value> = all_values()
 
-// Tuplets get no dots, since a dotted triplet is a plain note in disguise.
+// Triplets get no dot, since a dotted one is an undotted value in disguise: `:12.` is `:8`. Other
+// tuplets get one at most.
 fn all_values() -> List<Value> {
   var values = List<Value>()
   for small in 1..=whole_note.isqrt() {
@@ -44,12 +47,12 @@ fn all_values() -> List<Value> {
     for division in [small, whole_note / small] {
       ticks = whole_note / division
       values.push(Value { ticks, division, dots: 0 })
-      if 256 % division != 0 { continue }
+      if division % 3 == 0 { continue }
       if ticks % 2 == 0 {
         values.push(Value { ticks: ticks + ticks / 2, division, dots: 1 })
       }
 
-      if ticks % 4 == 0 {
+      if ticks % 4 == 0 and 256 % division == 0 {
         values.push(Value { ticks: 2 * ticks - ticks / 4, division, dots: 2 })
       }
     }
@@ -83,10 +86,12 @@ pub fn values_for(length: Length) -> List<Value> {
 
 // The value to begin with when writing this length: the longest that fits, among those that leave
 // a remainder no finer than the length itself. So 5/8 begins with a half, and not with a triplet.
+// A dotted tuplet is only for a length that it shows by itself.
 fn first_value(length: Length) -> Value {
   claim result.ticks <= length
 
   grain = length.gcd(whole_note)
-  values_longest_first.first_where(value => value.ticks <= length and value.ticks % grain == 0)
-    else panic("the grain divides a whole note, so it's a value itself")
+  values_longest_first.first_where(value => {
+    value.ticks <= length and value.ticks % grain == 0 and not value.is_dotted_tuplet()
+  }) else panic("the grain divides a whole note, so it's a value itself")
 }

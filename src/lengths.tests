@@ -31,6 +31,14 @@ test written {
   "7/12"  => "2 12"
   "9/20"  => "4 5"
   "3/256" => "128."
+  "3/20"  => "10."
+  "3/28"  => "14."
+  "3/10"  => "5."
+  "1/8"   => "8"
+  "1/10"  => "10"
+  "7/40"  => "8 20"
+  "13/20" => "2 10 20"
+  "5/14"  => "7 7 14"
 }
 
 test "every value lasts as long as its division and dots say" {
@@ -51,7 +59,7 @@ test "a length's values come longest first" (ticks: u32) {
 test "a length that one value shows is written as that value" {
   for value in values_longest_first {
     expect single_value(value.ticks) == value and values_for(value.ticks) == [value]
-    expect first_value(value.ticks) == value
+    expect (first_value(value.ticks) == value) == not value.is_dotted_tuplet()
   }
 }
 

@@ -41,7 +41,7 @@ fn plain_bars(plan: Plan) -> List<PlainBar> {
 // The notes may be in several bars, as long as none of them is cut.
 fn is_plain_tuplet(all: [PlainBar], run: [Note]) -> Bool {
   text = values_for(run[0].length).map(value => value.text()).join(" ")
-  division = text.to_int() else return false
+  division = text.trim_suffix(".").to_int() else return false
   run.size > 1
     and not [1, 2, 4, 8, 16, 32, 64, 128, 256].has(division)
     and run.all(note => note.length == run[0].length)
@@ -161,8 +161,8 @@ fn random_notes(edit rng: random.Rng) -> List<Note> {
   var notes = List<Note>(), now = 0
   for _ in 0..1 + rng.below(6) {
     if rng.below(3) > 0 { now = now.round_up(whole_note / 4) }
-    length =
-      pick(edit rng, [1, 1, 1, 1, 3, 5, 7]) * whole_note / pick(edit rng, [3, 4, 5, 6, 6, 8, 16])
+    length = pick(edit rng, [1, 1, 1, 1, 3, 3, 5, 7]) * whole_note
+      / pick(edit rng, [3, 4, 5, 6, 6, 8, 16, 20, 28])
     for _ in 0..1 + rng.below(7) {
       if rng.below(10) == 0 { now += length }
       notes.push(Note { pitch: middle_c, start: now, length })

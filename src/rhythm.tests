@@ -98,8 +98,22 @@ test "there's no tuplet with a rest, another value or a note that a barline has 
   expect by_beats("time 2/4", "0 2/3, 2/3 1/6, 5/6 1/6") == "2 | ~6 12 ~12 6"
 }
 
-test "nor is there one that starts off a beat, or one of plain or dotted values" {
+test "nor is there one that starts off a beat, or one of plain values, dotted or not" {
   expect by_beats("time 4/4, pickup 1/3", "0 1/6, 1/6 1/6") == "12 ~12 6"
   expect by_beats("time 6/8", "0 1/4, 1/4 1/4, 1/2 1/4") == "4 8 ~8 4"
   expect by_beats("time 3/4", "0 3/16, 3/16 3/16, 3/8 3/16, 9/16 3/16") == "8. 16 ~8 8 ~16 8."
+}
+
+test "a dotted tuplet value is a tuplet value" {
+  five = "0 3/20, 3/20 3/20, 3/10 3/20, 9/20 3/20, 3/5 3/20"
+  seven = List.filled_by(7, at => "{3 * at}/28 3/28").join(", ")
+  expect by_beats("time {each("3/4", "6/8")}", five) == "10. 10. 10. 10. 10."
+  expect by_beats("time 3/4", seven) == "14. 14. 14. 14. 14. 14. 14."
+  expect by_beats("time 3/4", "3/20 3/20") == "r10. 10 ~20 r5 r4"
+}
+
+test "a dotted tuplet value counts as one value, and may be one side of a cut" {
+  expect by_beats("time 3/10", "3/10 3/10") == "r5. | 5."
+  expect by_beats("time 3/10", "0 3/20") == "10. r20 r10"
+  expect by_beats("time 2/4", "1/10 3/10") == "r10 10. ~10. r10"
 }

@@ -6,15 +6,16 @@ import ./music { Accidental, Grouping, Key, Letter, Note, Octave, Pitch, Time }
 import ./score { Change, Part, Plan, Score }
 import ./shorthand { WrittenBar }
 
-table Span | per_whole: Int | count: Int {
-  quarter  | 4              | 1
-  eighth   | 8              | 1
-  dotted   | 8              | 3
-  half     | 2              | 1
-  odd      | 16             | 5
-  long     | 4              | 7
-  triplet  | 12             | 1
-  fifth    | 20             | 1
+table Span     | per_whole: Int | count: Int {
+  quarter      | 4              | 1
+  eighth       | 8              | 1
+  dotted       | 8              | 3
+  half         | 2              | 1
+  odd          | 16             | 5
+  long         | 4              | 7
+  triplet      | 12             | 1
+  fifth        | 20             | 1
+  dotted_fifth | 20             | 3
 }
 
 fn Span.ticks(self) -> Int { whole_note / @per_whole * @count }

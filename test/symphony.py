@@ -18,7 +18,7 @@ from old_shop.music import LETTERS, Note, Pitch
 from old_shop.reader import read
 
 SIGNS = {-2: "bb", -1: "b", 0: "", 1: "#", 2: "##"}
-LENGTHS = [Fraction(each) for each in "1/4 1/4 1/4 1/8 1/8 1/8 1/16 3/8 1/2 5/4 1/12 1/20".split()]
+LENGTHS = [Fraction(each) for each in "1/4 1/4 1/4 1/8 1/8 1/8 1/16 3/8 1/2 5/4 1/12 1/20 3/20".split()]
 
 notes_per_part = int(sys.argv[1]) if len(sys.argv) > 1 else 2_500
 chance = random.Random(1)
