@@ -149,6 +149,8 @@ notes, rests and signs go in each bar, and stop before those are turned into tex
   rehearsal mark, or at the top if there's been none. The only exceptions are `--remind`'s reminders.
 - With `--remind`, every note that's tied over a barline shows its accidental in the new bar, unless
   it's the key's. So with that option, the key is all you need to get a bar's opening accidental right.
+- Without `--beats`, as much of a note or a rest as lies in one bar is written as one value, if the
+  table of values has one for its length.
 - With `--beats`, no written note or rest crosses a beat, except as rule 2 of "Writing by beats" allows.
   Nothing that the rule allows is cut, whether it's a whole stretch or one side of a cut.
 - Each of the 15 keys has the sharps or flats of its major scale.

@@ -1,7 +1,7 @@
 // Lays a part out in bars. Gaps become rests, and a note that crosses a barline, or that no single
 // value can show, becomes tied notes.
 import ./beat_rules { are_stretches_of, is_stretch_of, is_written_by_beats }
-import ./lengths { Length, Value, values_for }
+import ./lengths { Length, Value, single_value, values_for }
 import ./music { Pitch }
 import ./playback { Playback, Played, as_played, play, play_pieces, play_sound, play_stretches }
 import ./pulse { Pulse }
@@ -53,6 +53,11 @@ pub fn lay_out(measures: [Measure], part: Part, pulses: List<Frozen<Pulse>>? = n
     }
   }
 
+  // **Otherwise only a barline cuts what one value can show.**
+  claim if pulses is none {
+    every i, bar in result { has_no_needless_cut(bar, part, total_length(measures[..i])) }
+  }
+
   var bars = List<Bar>(), cursor = Cursor {}
   for at, measure in measures {
     invariant cursor.is_in(part) and cursor.now == total_length(measures[..at])
@@ -63,6 +68,18 @@ pub fn lay_out(measures: [Measure], part: Part, pulses: List<Frozen<Pulse>>? = n
   }
 
   bars
+}
+
+// Whether the bar that starts at `from` has one value for each stretch that one value can show.
+spec fn has_no_needless_cut(bar: Bar, part: Part, from: Int) -> Bool {
+  any stretches: List<Stretch>, values: List<List<Value>> {
+    are_stretches_of(stretches, part, bar.measure, from)
+      and add_up(stretches, values)
+      and bar.pieces.map(piece => piece.value) == values.flat_map(each => each)
+      and every i, stretch in stretches {
+        single_value(stretch.length()) is none or values[i].size == 1
+      }
+  }
 }
 
 // Everything before `now` has been laid out, which has finished that many of the part's notes.
@@ -95,6 +112,7 @@ fn Cursor.next_bar(edit self, part: Part, measure: Measure, pulse: Frozen<Pulse>
   claim @is_in(part) and @now == old @now + measure.length() and result.measure == measure
   claim @playback(part) == play_pieces(old @playback(part), result.pieces)
   claim if pulse is some(beats) { is_written_by_beats(result, beats.value, part, old @now) }
+  claim if pulse is none { has_no_needless_cut(result, part, old @now) }
 
   stretches = @next_stretches(part, measure)
   values = if pulse is some(beats) {
