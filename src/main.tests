@@ -138,6 +138,28 @@ fn printed(options: Str, lines: Str) -> Text {
   ran.stdout
 }
 
+const flute = "Fl\u{f6}te"
+const flute_with_combining_umlaut = "Flo\u{308}te"
+
+test "--part finds a name however its umlaut was saved, and it's printed as the list spells it"
+    with scenarios {
+  listed = each(flute_with_combining_umlaut, flute)
+  list = "time 2/4\npart Flote\nC4 0 1/2\npart {listed}\nD5 0 1/2\npart flöte\nE4 0 1/2\n"
+  with_tool(() => {
+    ran = run_command("--part {each(flute, flute_with_combining_umlaut)}", input: list)
+    expect ran.exit_code == 0 and ran.stdout == "= {listed}\n2/4 (0) D5:2 |\n"
+    expect ran.stderr.starts_with("{listed}: both versions") and ran.stderr.lines().size == 1
+  })
+}
+
+test "a name that's given in both spellings is given twice" with scenarios {
+  list = "time 4/4\npart {flute}\nC5 0 1\npart {flute_with_combining_umlaut}\nD5 1 1\n"
+  with_tool(() => {
+    expect run_command("", input: list)
+      == refusal(1, "line 4: an earlier line has already given this")
+  })
+}
+
 const five_in_three = "C4 0 3/20, D4 3/20 3/20, E4 3/10 3/20, F4 9/20 3/20, G4 3/5 3/20"
 
 test "five notes in the time of three are five values, and other lengths get no dotted tuplet"
