@@ -1,5 +1,6 @@
 // What a list of notes says, as README.md describes it. Only claims use this. It shares no reading
 // with note_list.stet, nor its tables of letters and accidentals.
+import unicode
 import ./lengths { whole_note }
 import ./music { Accidental, Key, Letter, Note, Pitch, Time }
 import ./score { Change, Measure, Part, Plan }
@@ -31,6 +32,15 @@ pub spec fn has_listed_notes(parts: [Part], entries: [Entry]) -> Bool {
 pub spec fn part_names(entries: [Entry]) -> [[u8]] {
   last = entries.last() else return []
   part_names(entries[..entries.size - 1]) + if last is :part(name) { [name] } else { [] }
+}
+
+// Whether they're canonically equivalent, which Unicode defines by their full decompositions.
+pub spec fn is_same_name(a: Str, b: Str) -> Bool { unicode.nfd(a) == unicode.nfd(b) }
+
+pub spec fn are_distinct(names: [Text]) -> Bool {
+  every at, name in names {
+    every earlier in 0..at { not is_same_name(names[earlier], name) }
+  }
 }
 
 // A note belongs to the nearest part line above it.

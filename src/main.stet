@@ -5,6 +5,7 @@
 import cli
 import io
 import system
+import ./listing { is_same_name }
 import ./note_list { Mistake }
 import ./proofread { Approved }
 import ./read_back { was_read_back }
@@ -64,7 +65,7 @@ fn read_score(file: cli.File?) -> Score {
 }
 
 spec fn asked_for(parts: [Part], wanted: Text?) -> [Part] {
-  parts.filter(part => wanted is none or wanted == part.name)
+  parts.filter(part => if wanted is some(name) { is_same_name(name, part.name) } else { true })
 }
 
 fn chosen_parts(take parts: List<Part>, wanted: Text?) -> List<Part> {

@@ -1,8 +1,8 @@
 // Reads the list of notes that the command is given. README.md describes its lines.
 import ./lengths { Length, parse_ticks }
 import ./listing {
-  Entry, entries_in, entry_in, grouping_entry, has_listed_notes, has_listed_settings, is_listed,
-  is_opening, lands_in, note_in, notes_under, obeyed_entry_lands, opens_before_its_parts,
+  Entry, are_distinct, entries_in, entry_in, grouping_entry, has_listed_notes, has_listed_settings,
+  is_listed, is_opening, lands_in, note_in, notes_under, obeyed_entry_lands, opens_before_its_parts,
   part_names,
 }
 import ./music { Grouping, Key, Note, Pitch, Time, parse_grouping }
@@ -43,6 +43,9 @@ pub fn parse(text: Str) -> Score {
   claim if succeeds {
     not entries.has(:unknown) and has_listed_notes(result.parts, entries)
   }
+
+  // **No two parts have the same name,** however it's spelled.
+  claim if succeeds { are_distinct(result.parts.map(part => part.name)) }
 
   // **The listed bars.** Each mark, time, key and grouping lands on the bar that the list names,
   // and the plan has no others.
