@@ -18,7 +18,8 @@ None.
 10. With `--remind`, every note tied over a barline shows its accidental in the new bar, unless it's the
     one that the new bar's key gives that letter. The rules above hold with `--remind` too.
 11. Without `--remind`, there are no reminders, in the parts or in what the comparison counts.
-12. No list is accepted with an opening setting after its first `part` line.
+12. No list is accepted with an opening setting after its first `part` line, or with two parts whose
+    names are canonically equivalent.
 13. Without `--beats`, whatever one value with at most one dot can show within a bar is written as one
     value in the compact version.
 
@@ -64,7 +65,6 @@ The list:
   refused, even in a comment. One byte order mark may begin the list.
 - A mark, a change or a grouping after the last bar is refused. So is a part's name, or a setting,
   that's given twice. Only one mistake is reported at a time.
-- Parts' names are compared byte for byte, so `Flöte` with a combining umlaut is another name.
 
 The command:
 - A second `--part` is refused, so one run writes either one part or all of them.

@@ -44,6 +44,10 @@ The opening `time`, `key`, `pickup` and `beats` lines belong before the first `p
 comes after it is a mistake. To change the key halfway, write `bar 9 key 2b`. Lines that begin with
 `bar` may stand anywhere.
 
+Names that Unicode calls canonically equivalent are the same name, such as `Flöte` with an `ö` and with
+an `o` and a combining umlaut. `--part` finds it either way, and a list that gives both is refused. The
+title and the comparison spell it as the list does. `Flote` and `flöte` are other names.
+
 Starts and lengths are in whole notes, and starts count from the beginning of the piece, including any
 pickup. Gaps become rests, and `%` begins a comment. The notes have to end within 100,000 full bars
 and 100,000 whole notes, and a time signature's top number can't be more than 100,000.
@@ -129,6 +133,7 @@ src/inference.stet (the shorthand), src/beat_rules.stet (the beats) and src/read
 **Reading the list.** If a list is accepted:
 - Its parts are the listed ones, in order. Each has exactly the notes listed under it, with their
   spelling, octave, start and length. Nothing is rounded, and no line is passed over.
+- No two parts have canonically equivalent names.
 - No opening `time`, `key`, `pickup` or `beats` line comes after its first `part` line.
 - Each rehearsal mark, time and key lands on the bar that the list names. A mark is on no other bar,
   and a time or a key lasts until a later bar changes it.

@@ -5,6 +5,7 @@
 import cli
 import io
 import system
+import unicode
 import ./listing { is_same_name }
 import ./note_list { Mistake }
 import ./proofread { Approved }
@@ -73,7 +74,8 @@ fn chosen_parts(take parts: List<Part>, wanted: Text?) -> List<Part> {
   claim fails == (wanted is not none and asked_for(old parts, wanted).size == 0)
 
   name = wanted else return parts
-  parts.retain(part => part.name == name)
+  decomposed = unicode.nfd(name)
+  parts.retain(part => unicode.nfd(part.name) == decomposed)
   if parts.is_empty() {
     fail Failure { cause: :bad_call, message: "there's no part named {name}" }
   }

@@ -1,4 +1,5 @@
 // Reads the list of notes that the command is given. README.md describes its lines.
+import unicode
 import ./lengths { Length, parse_ticks }
 import ./listing {
   Entry, are_distinct, entries_in, entry_in, grouping_entry, has_listed_notes, has_listed_settings,
@@ -93,7 +94,10 @@ type Draft {
   groupings: Map<Int, Numbered<Grouping>> = Map(),
   parts: Map<Text, List<Numbered<Note>>> = Map(),
   current_part: Text? = none,
+  decomposed_names: Set<Text> = Set(),  // the parts' names, in a form that all spellings share
 }
+  claim every name, _ in @parts { @decomposed_names.has(unicode.nfd(name)) }
+  claim are_distinct(@parts.entry_list().map(part => part.key))
 
 type Numbered<T> { line: Int, item: T }
 
@@ -188,8 +192,12 @@ fn Draft.add_grouping(edit self, bar: Int, units: Str, line: Int) {
 }
 
 fn Draft.begin_part(edit self, name: Str) {
+  claim if succeeds { not (old @parts).has(name) }
+
   if name.is_empty() or name.chars.any(c => c.is_unsafe_to_print()) { fail Problem.bad_name }
-  if @parts.has(name) { fail Problem.repeated }
+  decomposed = unicode.nfd(name)
+  if @decomposed_names.has(decomposed) { fail Problem.repeated }
+  @decomposed_names.add(decomposed)
   @parts[name] = []
   @current_part = name
 }
@@ -234,6 +242,8 @@ fn Draft.finish(self) -> Score {
       if @has_notes_of(entries) { has_listed_notes(result.parts, entries) }
     }
   }
+
+  claim if succeeds { are_distinct(result.parts.map(part => part.name)) }
 
   claim if succeeds {
     every entries: List<Entry> {

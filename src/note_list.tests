@@ -226,3 +226,26 @@ test "a damaged list is read or refused" (position: u16, new_char: Char?) {
   for char in chars { text.push_char(char) }
   _ = parse(text) catch _ {}
 }
+
+// The problem with a list that has parts of these two names.
+fn problem_with_names(first: Str, second: Str) -> Problem? {
+  score = parse("time 2/4\npart {first}\nC4 0 1\npart Horn\npart {second}") catch mistake {
+    expect mistake.line == 5
+    return mistake.problem
+  }
+
+  expect score.parts.map(part => part.name) == ["{first}", "Horn", "{second}"]
+  none
+}
+
+test problem_with_names {
+  "Fl\u{f6}te", "Flo\u{308}te"         => :repeated
+  "Flo\u{308}te", "Fl\u{f6}te"         => :repeated
+  "a\u{323}\u{302}", "a\u{302}\u{323}" => :repeated  // Marks above and below may come in any order.
+  "\u{212b}", "\u{c5}"                 => :repeated  // The angstrom sign is an A with a ring.
+  "\u{d53c}", "\u{1111}\u{1175}"       => :repeated  // A Korean syllable is its letters.
+  "Flöte", "Flote"                     => none
+  "Flöte", "flöte"                     => none
+  "flöte", "\u{fb02}öte"               => none  // A ligature only looks like its letters.
+  "a\u{301}\u{302}", "a\u{302}\u{301}" => none  // The order of two marks above matters.
+}
