@@ -89,6 +89,17 @@ test "asking for two parts is refused, so that the first isn't silently left out
   })
 }
 
+test "if the comparison is lost, the parts are still printed, and the exit code is 3"
+    with scenarios {
+  with_tool(() => {
+    options = each("duet", "duet --old", "duet --part Pauken")
+    parts = run_command(options).stdout
+    Stderr.write.answer_next(:failed(each(:full, :closed, :other)))
+    ran = run_command(options)
+    expect ran.exit_code == 3 and ran.stdout == parts
+  })
+}
+
 test "if one part is misread, none is printed" with scenarios {
   OldPrograms.write.answer_next("= Horn\n2/4 (0) F#4:2 | ~F:4 G |\n")
   OldPrograms.write.answer_next("= Pauken\n2/4 (0) r:2 | C2 |\n")

@@ -12,6 +12,12 @@ code=0
 test "$code" = 3
 grep -q 'the output is incomplete' errors
 
+# If the comparison is lost, the parts are still printed.
+code=0
+"$PROGRAM" notes > parts 2> /dev/full || code=$?
+test "$code" = 3
+diff expected parts
+
 # The longest piece that's allowed: 100,000 bars, and as many whole notes.
 printf 'time 4/4\npart Horn\nC4 99999 1\n' | "$PROGRAM" > parts
 test "$(grep -o '|' parts | wc -l)" -eq 100000
