@@ -163,6 +163,16 @@ fn run(options: Options) {
     }
   }
 
+  // **A run succeeds only if the whole comparison was written too,** with a line for each part.
+  claim write_parts.calls.size <= 1
+  claim if succeeds {
+    (every Stderr.write(_) returned answer { answer is :done })
+      and any write_parts(_, _, _, _) returned written {
+        Stderr.write.calls.flat_map(call => call.args.bytes)
+          == written.flat_map(both => both.summary.bytes + ['\n'])
+      }
+  }
+
   Score { plan, parts } = read_score(options.notes)
   written = write_parts(plan, chosen_parts(parts, options.part), options.beats, options.remind)
   print_parts(written.map(both => if options.old { both.verbose } else { both.compact }))
