@@ -22,6 +22,7 @@ None.
     names are canonically equivalent.
 13. Without `--beats`, whatever one value with at most one dot can show within a bar is written as one
     value in the compact version.
+14. A run that writes parts exits with 0 only if the whole comparison was written too.
 
 ## Other rules
 The shorthand:

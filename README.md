@@ -26,8 +26,10 @@ both, that's then the version that is checked and counted, even with `--old`. Wi
 standard input.
 
 It exits with 1 for a mistake in the notes, 2 for a wrong option or a file that can't be read, 3 if
-output was lost, and 4 if the old reader misread either version. Most of its time goes to the Python:
-about 20 seconds for 100,000 notes.
+output was lost, and 4 if the old reader misread either version. If it's only the comparison that can't
+be written, as on a full disk, the parts are still printed, and it exits with 3. A run that fails for
+another reason keeps its own code. Most of its time goes to the Python: about 20 seconds for 100,000
+notes.
 
 ## The list of notes
 | Line | Meaning |
@@ -166,7 +168,8 @@ and isn't proved. What's proved is that nothing gets round that check:
   that part's own notes and bars. That goes for the whole text, and for each passage from one rehearsal
   mark to the next, read by itself.
 - If a run gets past its options and exits with 0, it has written every chosen part to standard output,
-  once and in order, in the version that was asked for. It has written nothing else there.
+  once and in order, in the version that was asked for. It has written nothing else there. Standard
+  error has also accepted the whole comparison, with a line for each of those parts.
 
 **Only tested:**
 - That a valid list is accepted, and that a correct part passes the check, so that anything is printed
@@ -187,5 +190,4 @@ and isn't proved. What's proved is that nothing gets round that check:
 - Which values a length is split into, and in what order. With `--beats`, they're compared with a slow
   model of all three rules, on generated pieces and on every note in 48ths of a bar, in eight time
   signatures.
-- Titles, line breaks, and all that goes to standard error: the comparison, and the message for each
-  mistake.
+- Titles, line breaks, what the comparison says, and the message and exit code for each failure.

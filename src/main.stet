@@ -134,6 +134,13 @@ fn print_parts(parts: [Approved]) {
   }
 }
 
+// `io.print_error` wouldn't say if the write failed.
+fn print_comparison(written: [Versions]) {
+  if Stderr.write(written.flat_map(both => concat([both.summary, "\n"]))) is :failed(_) {
+    fail Failure { cause: :lost, message: "the comparison is incomplete" }
+  }
+}
+
 fn run(options: Options) {
   // **Every chosen part is printed, once and in order, in the version that was asked for,** and
   // only after both versions of all of them have been read back as that part's notes and bars.
@@ -176,7 +183,7 @@ fn run(options: Options) {
   Score { plan, parts } = read_score(options.notes)
   written = write_parts(plan, chosen_parts(parts, options.part), options.beats, options.remind)
   print_parts(written.map(both => if options.old { both.verbose } else { both.compact }))
-  for both in written { io.print_error(both.summary) }
+  print_comparison(written)
 }
 
 fn main() -> u8 {

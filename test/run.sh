@@ -18,6 +18,14 @@ code=0
 test "$code" = 3
 diff expected parts
 
+# A run that fails for another reason keeps its exit code, though its message is lost.
+code=0
+"$PROGRAM" < /dev/null 2> /dev/full || code=$?
+test "$code" = 1
+code=0
+"$PROGRAM" notes --part Tuba 2> /dev/full || code=$?
+test "$code" = 2
+
 # The longest piece that's allowed: 100,000 bars, and as many whole notes.
 printf 'time 4/4\npart Horn\nC4 99999 1\n' | "$PROGRAM" > parts
 test "$(grep -o '|' parts | wc -l)" -eq 100000
