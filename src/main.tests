@@ -171,6 +171,15 @@ test "a name that's given in both spellings is given twice" with scenarios {
   })
 }
 
+test "the verbose version puts a dotted value before a shorter one" with scenarios {
+  list = "time 6/2, bar 3 time 2/4, part A, C4 0 5/2, D4 3 1/2, E4 6 5/14"
+  with_tool(() => {
+    expect printed("--old", list)
+      == "= A\n6/2 (0) Cn4:1. ~Cn4:1 r:2 |\n6/2 (0) Dn4:2 r:1. r:1 |\n2/4 (0) En4:7. ~En4:7 r:7 |\n"
+    expect printed("--old", "time 7/2, part A, C4 0 7/2") == "= A\n7/2 (0) Cn4:1. ~Cn4:1 ~Cn4:1 |\n"
+  })
+}
+
 const five_in_three = "C4 0 3/20, D4 3/20 3/20, E4 3/10 3/20, F4 9/20 3/20, G4 3/5 3/20"
 
 test "five notes in the time of three are five values, and other lengths get no dotted tuplet"
