@@ -10,7 +10,7 @@ sys.dont_write_bytecode = True
 sys.path.insert(0, str(Path(__file__).resolve().parent.parent))
 
 from old_shop.music import Bar, Change, Note, Pitch, Plan, Time
-from old_shop.reader import Unreadable, read
+from old_shop.reader import Unreadable, dotted_length, read
 from old_shop.writer import values, write
 
 SIGNS = {-2: "bb", -1: "b", 0: "", 1: "#", 2: "##"}
@@ -104,6 +104,14 @@ class WriterTest(unittest.TestCase):
         for length, written in [("2", "1 1"), ("7/8", "2 4."), ("5/8", "2 8"), ("7/12", "2 12"), ("1/5", "5")]:
             with self.subTest(length):
                 self.assertEqual(" ".join(values(Fraction(length))), written)
+
+    def test_any_length_has_values_that_add_up_and_go_longest_first(self):
+        for denominator in [*range(1, 129), 256, 385, 1001, 3840]:
+            for numerator in range(1, 4 * denominator + 1):
+                length = Fraction(numerator, denominator)
+                shown = [dotted_length(int(value.rstrip(".")), value.count(".")) for value in values(length)]
+                self.assertEqual(sum(shown), length)
+                self.assertEqual(shown, sorted(shown, reverse=True), f"the values of {length}")
 
 
 unittest.main()
