@@ -89,6 +89,9 @@ No tuplet value gets two dots, and a length that needs several values never uses
 13/20 is `:2`, `:10` and `:20`. Without `--beats`, whatever one value with at most one dot can show within a
 bar is written as one value.
 
+The verbose version chooses its own values. Within a bar, those of a note or a rest always go longest
+first, as in `Cn4:1. ~Cn4:1`.
+
 ## Reminders
 With `--remind`, an F sharp that's held over a barline is `F#:4 | ~F#` and not `F#:4 | ~F`, which a
 proofreader might take for F natural. The verbose version stays the same.

@@ -61,10 +61,12 @@ def values(length):
     while length:
         division = next(each for each in divisors(length.denominator) if length * each >= 1)
         if length == Fraction(3, 2 * division):
-            return (*written, f"{division}.")
-        written.append(str(division))
+            written.append((length, f"{division}."))
+            break
+        written.append((Fraction(1, division), str(division)))
         length -= Fraction(1, division)
-    return tuple(written)
+    # A dotted value is found last, but may be longer than those before it.
+    return tuple(text for _, text in sorted(written, reverse=True))
 
 
 def divisors(number):
