@@ -83,11 +83,12 @@ to the one before it.
 A tuplet value is one whose number isn't a power of two, such as `:3`, `:10` or `:20`. In the compact
 version, a length that's one and a half times a tuplet value is that value with one dot, unless an
 undotted value shows it. So five notes in a bar of 3/4 are `C4:10. D E F G`, but an eighth is `:8` and
-never `:12.`. That goes for notes and rests, with any options.
+never `:12.`. That goes for notes and rests, with any options, and for what's left on either side of a
+barline or of a cut by `--beats`.
 
 No tuplet value gets two dots, and a length that needs several values never uses a dotted tuplet:
-13/20 is `:2`, `:10` and `:20`. Without `--beats`, whatever one value with at most one dot can show within a
-bar is written as one value.
+13/20 is `:2`, `:10` and `:20`. Without `--beats`, whatever one value with at most one dot can show
+within a bar is written as one value.
 
 The verbose version chooses its own values. Within a bar, those of a note or a rest always go longest
 first, as in `Cn4:1. ~Cn4:1`.
@@ -138,7 +139,7 @@ src/inference.stet (the shorthand), src/beat_rules.stet (the beats) and src/read
 **Reading the list.** If a list is accepted:
 - Its parts are the listed ones, in order. Each has exactly the notes listed under it, with their
   spelling, octave, start and length. Nothing is rounded, and no line is passed over.
-- No two parts have canonically equivalent names.
+- No two parts have canonically equivalent names, going by Stet's Unicode library.
 - No opening `time`, `key`, `pickup` or `beats` line comes after its first `part` line.
 - Each rehearsal mark, time and key lands on the bar that the list names. A mark is on no other bar,
   and a time or a key lasts until a later bar changes it.
@@ -192,5 +193,6 @@ and isn't proved. What's proved is that nothing gets round that check:
   tried, as a note and as a rest.
 - Which values a length is split into, and in what order. With `--beats`, they're compared with a slow
   model of all three rules, on generated pieces and on every note in 48ths of a bar, in eight time
-  signatures.
+  signatures. The verbose version's order is tried on every length of up to four whole notes, in 132
+  denominators.
 - Titles, line breaks, what the comparison says, and the message and exit code for each failure.
