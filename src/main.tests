@@ -69,6 +69,8 @@ test "each refusal has its message and exit code" with scenarios {
     expect run_command("latin") == refusal(1, "the notes aren't UTF-8")
     expect run_command("trio") == refusal(2, "\"trio\": no such file or folder")
     expect run_command("duet --part Tuba") == refusal(2, "there's no part named Tuba")
+    expect run_command("--part Tuba", input: "time 2/4\npart Horn\nC4 0 1/2\n")
+      == refusal(2, "there's no part named Tuba")
   })
 }
 
@@ -327,5 +329,53 @@ test "the help explains --remind" with scenarios {
   with_tool(() => {
     help = run_command("--help").stdout
     expect help.contains("show the accidental again") and help.contains("F#:4 | ~F#")
+  })
+}
+
+test "a list may have a byte order mark, CR LF, comments and notes out of order" with scenarios {
+  list = "\u{feff}% Lied\r\ntime 2/4\r\nkey 1b\r\npart Tenor  % solo\r\nBb3 1/4 1/4\r\n"
+    + "F3 0 1/4\r\n\r\nB3 1/2 7/16\r\nC4 15/16 1/16\r\n"
+  with_tool(() => {
+    write_file("lied.notes", list)
+    ran = run_command("lied.notes")
+    expect ran.exit_code == 0 and ran.stdout == "= Tenor\n2/4 (1b) F3:4 B | Bn:4.. C:16 |\n"
+    expect ran.stderr.contains("4 notes")
+  })
+}
+
+test "an accidental reaches only its own octave, and only to the barline" with scenarios {
+  list = "time 4/4, part Klarinette, F#4 0 1/4, F#5 1/4 1/4, F4 1/2 1/4, B#4 3/4 1/4, Fb4 1 1/4, "
+    + "C5 5/4 1/4, Fb4 7/4 1/4"
+  with_tool(() => {
+    expect printed("", list) == "= Klarinette\n4/4 (0) F#4:4 F#5 Fn4 B# | Fb C5 r F4 |\n"
+  })
+}
+
+test "after a pickup, bar 1's time ends the opening grouping" with scenarios {
+  list = "time 3/4, pickup 1/2, beats 1+2, bar 1 time 3/4, bar 2 beats 2+1, "
+    + "part Horn, C4 1 1/4, D4 7/4 1/4"
+  with_tool(() => {
+    expect printed("--beats", list) == "= Horn\n3/4 (0) pickup r:2 | r:4 r C4 | r:2 D:4 |\n"
+  })
+}
+
+test "bar 1's settings win over the opening ones, and a label may be used again" with scenarios {
+  list = "time 4/4\nkey 2#\nbar 1 time 3/4\nbar 1 key 1b\nbar 1 mark A\nbar 3 mark A\n"
+    + "part Viola\nBb3 0 3/4\nC4 3/2 3/4\n"
+  with_tool(() => {
+    ran = run_command("", input: list)
+    expect ran.stdout == "= Viola\n[A] 3/4 (1b) B3:2. | r |\n[A] 3/4 (1b) C4:2. |\n"
+    expect ran.exit_code == 0 and ran.stderr.contains("2 marks")
+  })
+}
+
+test "a mistake that only shows at the end of the list still names its line" with scenarios {
+  horn = "time 3/4\npickup 1/4\nbar 1 beats 1+2\nbar 2 beats 2+1\npart Horn\nC4 0 1\n"
+  with_tool(() => {
+    expect run_command("", input: "time 4/4\npart Harfe\nE4 1/2 1/4\nC4 0 3/4\n")
+      == refusal(1, "line 3: this note starts before an earlier one in its part has ended")
+    expect run_command("", input: horn) == refusal(1, "line 4: the notes end before this bar")
+    expect run_command("", input: "time 1/4\npart Horn\nC4 0 100001/4\n")
+      == refusal(1, "line 3: this note ends more than 100,000 bars or whole notes into the piece")
   })
 }

@@ -215,6 +215,31 @@ test grouping_mistake {
   "time 7/8, pickup 1/4, bar 3 beats 3+4"                   => "bar_after_end in line 3"
 }
 
+test "of several settings that don't fit the bars, the earliest mark, time or key is blamed" {
+  expect grouping_mistake("time 7/8, bar 9 key 1#, bar 4 mark A") == "bar_after_end in line 2"
+  expect grouping_mistake("time 7/8, bar 4 key 1#, bar 4 mark A") == "bar_after_end in line 2"
+  expect grouping_mistake("time 7/8, beats 3+3, bar 4 time 2/4") == "bar_after_end in line 3"
+  expect grouping_mistake("time 7/8, bar 2 beats 3+3, bar 4 mark A") == "bar_after_end in line 3"
+  expect grouping_mistake("time 7/8, bar 4 beats 3+4, bar 4 key 1#") == "bar_after_end in line 3"
+  expect grouping_mistake("time 7/8, bar 4 beats 7, bar 5 mark A, bar 4 mark B")
+    == "bar_after_end in line 3"
+}
+
+test "if only groupings don't fit, the earliest is blamed" {
+  expect grouping_mistake("time 7/8, bar 2 beats 6, beats 6") == "wrong_sum in line 2"
+  expect grouping_mistake("time 7/8, beats 6, bar 4 beats 7") == "wrong_sum in line 2"
+  expect grouping_mistake("time 7/8, bar 4 beats 6, beats 6") == "bar_after_end in line 2"
+  expect grouping_mistake("time 7/8, bar 1 mark A, bar 2 beats 6, bar 1 beats 6")
+    == "wrong_sum in line 3"
+}
+
+test "a long pickup is blamed before an overlap, that before the length, and that before a bar" {
+  (late, long) = ("time 1/4, bar 200000 mark A", "part Tuba, C2 0 200000")
+  expect grouping_mistake("{late}, pickup 1, {long}, C2 1 1") == "long_pickup in line 3"
+  expect grouping_mistake("{late}, {long}, C2 1 1") == "overlap in line 5"
+  expect grouping_mistake("{late}, {long}") == "too_long in line 4"
+}
+
 expect parse("time 2/4\nC4 0 1") fails Mistake { line: 2, problem: :no_part }
 expect parse("part Horn\nC4 0 1") fails Mistake { line: none, problem: :no_time }
 expect parse("time 2/4\npart Horn") fails Mistake { line: none, problem: :no_notes }
