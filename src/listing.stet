@@ -74,8 +74,8 @@ pub spec fn has_listed_settings(plan: Plan, entries: [Entry]) -> Bool {
     and entries.has(:time(plan.time))
     and (plan.key.sharps == 0 or entries.has(:key(plan.key)))
     and (if plan.pickup is some(length) { entries.has(:pickup(length)) } else { true })
+    and (if plan.grouping is some(units) { entries.has(:beats(units)) } else { true })
     and (every bar, change in plan.changes { is_listed(bar, change, entries) })
-    and (every bar, grouping in plan.groupings { entries.has(grouping_entry(bar, grouping)) })
 }
 
 spec fn obeys(plan: Plan, entry: Entry) -> Bool {
@@ -83,11 +83,11 @@ spec fn obeys(plan: Plan, entry: Entry) -> Bool {
     :time(time) => plan.time == time
     :key(key) => plan.key == key
     :pickup(length) => plan.pickup is some(pickup) and pickup == length
-    :beats(units) => plan.has_grouping(0, units)
-    :bar_beats(bar, units) => bar >= 1 and plan.has_grouping(bar, units)
+    :beats(units) => plan.grouping is some(grouping) and grouping == units
     :bar_mark(bar, label) => plan.change_at(bar).mark?.bytes == label
     :bar_time(bar, time) => plan.change_at(bar).time == time
     :bar_key(bar, key) => plan.change_at(bar).key == key
+    :bar_beats(bar, units) => plan.change_at(bar).grouping is some(grouping) and grouping == units
     :blank | :part(_) | :note(_) | :unknown => true
   }
 }
@@ -96,10 +96,7 @@ pub spec fn is_listed(bar: Int, change: Change, entries: [Entry]) -> Bool {
   (if change.mark is some(mark) { entries.has(:bar_mark(bar, mark.bytes)) } else { true })
     and (if change.time is some(time) { entries.has(:bar_time(bar, time)) } else { true })
     and (if change.key is some(key) { entries.has(:bar_key(bar, key)) } else { true })
-}
-
-pub spec fn grouping_entry(bar: Int, units: [Int]) -> Entry {
-  if bar == 0 { :beats(units) } else { :bar_beats(bar, units) }
+    and (if change.grouping is some(units) { entries.has(:bar_beats(bar, units)) } else { true })
 }
 
 // Whether the full bar that a line names is there, and shows what the line says.
@@ -115,8 +112,10 @@ pub spec fn lands_in(measures: [Measure], entry: Entry) -> Bool {
 
 pub proof fn obeyed_entry_lands(plan: Plan, measures: [Measure], entry: Entry) {
   require obeys(plan, entry)
-  require every bar, _ in plan.changes { bar <= plan.bar_number(measures.size - 1) }
-  require every bar, _ in plan.groupings { bar <= plan.bar_number(measures.size - 1) }
+  require every bar, change in plan.changes {
+    bar <= plan.bar_number(measures.size - 1) or change == Change {}
+  }
+
   require measures.first()?.pickup == plan.pickup
   require every i, measure in measures {
     measure.mark == plan.mark_at(plan.bar_number(i))

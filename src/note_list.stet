@@ -2,12 +2,12 @@
 import unicode
 import ./lengths { Length, parse_ticks }
 import ./listing {
-  Entry, are_distinct, entries_in, entry_in, grouping_entry, has_listed_notes, has_listed_settings,
-  is_listed, is_opening, lands_in, note_in, notes_under, obeyed_entry_lands, opens_before_its_parts,
+  Entry, are_distinct, entries_in, entry_in, has_listed_notes, has_listed_settings, is_listed,
+  is_opening, lands_in, note_in, notes_under, obeyed_entry_lands, opens_before_its_parts,
   part_names,
 }
 import ./music { Grouping, Key, Note, Pitch, Time, parse_grouping }
-import ./score { Change, Mark, Measure, Part, Plan, Score, is_within_limits }
+import ./score { BarNumber, Change, Mark, Measure, Part, Plan, Score, is_within_limits }
 
 pub table Problem | message: Str {
   unknown_line    | "expected time, key, pickup, beats, bar, part, or a pitch with its start and length"
@@ -89,9 +89,9 @@ fn has_line_break(line: Str) -> Bool {
 type Draft {
   time: Time? = none,
   key: Key? = none,
+  grouping: Numbered<Grouping>? = none,
   pickup: Numbered<Length>? = none,
-  changes: Map<Int, Numbered<Change>> = Map(),
-  groupings: Map<Int, Numbered<Grouping>> = Map(),
+  changes: Map<BarNumber, DraftChange> = Map(),
   parts: Map<Text, List<Numbered<Note>>> = Map(),
   current_part: Text? = none,
   decomposed_names: Set<Text> = Set(),  // the parts' names, in a form that all spellings share
@@ -99,7 +99,18 @@ type Draft {
   claim every name, _ in @parts { @decomposed_names.has(unicode.nfd(name)) }
   claim are_distinct(@parts.entry_list().map(part => part.key))
 
+type DraftChange {
+  mark: Numbered<Mark>? = none,
+  time: Numbered<Time>? = none,
+  key: Numbered<Key>? = none,
+  grouping: Numbered<Grouping>? = none,
+}
+
 type Numbered<T> { line: Int, item: T }
+
+fn DraftChange.without_lines(self) -> Change {
+  Change { mark: @mark?.item, time: @time?.item, key: @key?.item, grouping: @grouping?.item }
+}
 
 spec fn Draft.has_notes_of(self, entries: [Entry]) -> Bool {
   @parts.entry_list().map(part => part.key.bytes) == part_names(entries)
@@ -116,8 +127,8 @@ spec fn Draft.has_settings_of(self, entries: [Entry]) -> Bool {
     and (if @time is some(time) { entries.has(:time(time)) } else { true })
     and (if @key is some(key) { entries.has(:key(key)) } else { true })
     and (if @pickup is some(pickup) { entries.has(:pickup(pickup.item)) } else { true })
-    and (every bar, change in @changes { is_listed(bar, change.item, entries) })
-    and (every bar, grouping in @groupings { entries.has(grouping_entry(bar, grouping.item)) })
+    and (if @grouping is some(units) { entries.has(:beats(units.item)) } else { true })
+    and (every bar, change in @changes { is_listed(bar, change.without_lines(), entries) })
 }
 
 spec fn Draft.obeys(self, entry: Entry) -> Bool {
@@ -125,21 +136,21 @@ spec fn Draft.obeys(self, entry: Entry) -> Bool {
     :time(time) => @time == time
     :key(key) => @key == key
     :pickup(length) => @pickup is some(pickup) and pickup.item == length
-    :beats(units) => @has_grouping(0, units)
-    :bar_beats(bar, units) => bar >= 1 and @has_grouping(bar, units)
+    :beats(units) => @grouping is some(grouping) and grouping.item == units
     :bar_mark(bar, label) => @change_at(bar).mark?.bytes == label
     :bar_time(bar, time) => @change_at(bar).time == time
     :bar_key(bar, key) => @change_at(bar).key == key
+    :bar_beats(bar, units) => @change_at(bar).grouping is some(grouping) and grouping == units
     :blank | :part(_) | :note(_) | :unknown => true
   }
 }
 
 spec fn Draft.change_at(self, bar: Int) -> Change {
-  if 1 <= bar <= Int.max_value() { @changes.get(bar)?.item else Change {} } else { Change {} }
-}
-
-spec fn Draft.has_grouping(self, bar: Int, units: [Int]) -> Bool {
-  0 <= bar <= Int.max_value() and @groupings.get(bar) is some(grouping) and grouping.item == units
+  if 1 <= bar <= Int.max_value() {
+    @changes.get(bar)?.without_lines() else Change {}
+  } else {
+    Change {}
+  }
 }
 
 fn Draft.add(edit self, content: Str, line: Int) {
@@ -166,8 +177,7 @@ fn Draft.add(edit self, content: Str, line: Int) {
     ["time", time] => set_once(edit @time, parse_time(time))
     ["key", key] => set_once(edit @key, parse_key(key))
     ["pickup", length] => set_once(edit @pickup, Numbered { line, item: parse_length(length) })
-    ["beats", units] => @add_grouping(0, units, line)
-    ["bar", number, "beats", units] => @add_grouping(parse_bar(number), units, line)
+    ["beats", units] => set_once(edit @grouping, Numbered { line, item: parse_beats(units) })
     ["bar", number, what, value] => @add_change(parse_bar(number), what, value, line)
     ["part", ..] => @begin_part(content.trim_prefix("part").trim())
     [pitch, start, length] => @add_note(parse_note(pitch, start, length), line)
@@ -175,20 +185,15 @@ fn Draft.add(edit self, content: Str, line: Int) {
   }
 }
 
-fn Draft.add_change(edit self, bar: Int, what: Str, value: Str, line: Int) {
-  edit change = @changes.get_or_insert(bar, Numbered { line, item: Change {} }).item
+fn Draft.add_change(edit self, bar: BarNumber, what: Str, value: Str, line: Int) {
+  edit change = @changes.get_or_insert(bar, DraftChange {})
   match what {
-    "mark" => set_once(edit change.mark, Mark.of(value) else fail Problem.bad_mark)
-    "time" => set_once(edit change.time, parse_time(value))
-    "key" => set_once(edit change.key, parse_key(value))
+    "mark" => set_once(edit change.mark, Numbered { line, item: parse_mark(value) })
+    "time" => set_once(edit change.time, Numbered { line, item: parse_time(value) })
+    "key" => set_once(edit change.key, Numbered { line, item: parse_key(value) })
+    "beats" => set_once(edit change.grouping, Numbered { line, item: parse_beats(value) })
     else => fail Problem.unknown_line
   }
-}
-
-fn Draft.add_grouping(edit self, bar: Int, units: Str, line: Int) {
-  grouping = parse_grouping(units) else fail Problem.bad_grouping
-  if @groupings.has(bar) { fail Problem.repeated }
-  @groupings[bar] = Numbered { line, item: grouping }
 }
 
 fn Draft.begin_part(edit self, name: Str) {
@@ -212,13 +217,14 @@ fn set_once<T>(edit setting: T?, take value: T) {
   setting = value
 }
 
+fn parse_mark(text: Str) -> Mark { Mark.of(text) else fail Problem.bad_mark }
 fn parse_time(text: Str) -> Time { Time.parse(text) else fail Problem.bad_time }
 fn parse_key(text: Str) -> Key { Key.parse(text) else fail Problem.bad_key }
+fn parse_beats(text: Str) -> Grouping { parse_grouping(text) else fail Problem.bad_grouping }
 
-fn parse_bar(text: Str) -> Int {
+fn parse_bar(text: Str) -> BarNumber {
   number = text.parse_digits(10) else fail Problem.bad_bar
-  if number < 1 { fail Problem.bad_bar }
-  number
+  BarNumber.of(number) else fail Problem.bad_bar
 }
 
 fn parse_length(text: Str) -> Length {
@@ -280,9 +286,9 @@ fn Draft.finish(self) -> Score {
   plan = Plan {
     time,
     key: @key else Key { sharps: 0 },
+    grouping: @grouping?.item,
     pickup: @pickup?.item,
     changes: without_lines(@changes),
-    groupings: without_lines(@groupings),
     end,
   }
 
@@ -291,20 +297,8 @@ fn Draft.finish(self) -> Score {
   }
 
   measures = plan.measures()
-  last_bar = measures.count(measure => measure.pickup is none)
-  prove last_bar == plan.bar_number(measures.size - 1)
-  for number, change in @changes {
-    if number > last_bar { fail Mistake { line: change.line, problem: :bar_after_end } }
-  }
-
-  check_groupings(@groupings, plan, measures)
+  @check_settings(plan, measures)
   prove every bar: Int { plan.change_at(bar) == @change_at(bar) }
-  prove every bar, _ in @changes { bar <= last_bar }
-  prove every bar, _ in @groupings { bar <= last_bar }
-  prove every bar: Int, units: List<Int> {
-    plan.has_grouping(bar, units) == @has_grouping(bar, units)
-  }
-
   prove every entry: Entry {
     if @obeys(entry) { lands_in(measures, entry) }
   } by {
@@ -314,25 +308,31 @@ fn Draft.finish(self) -> Score {
   Score { plan, parts }
 }
 
-fn check_groupings(groupings: Map<Int, Numbered<Grouping>>, plan: Plan, measures: [Measure]) {
-  proved require every i, measure in measures { measure.time == plan.time_at(plan.bar_number(i)) }
-  claim if succeeds {
-    every bar, grouping in groupings {
-      bar <= plan.bar_number(measures.size - 1) and grouping.item.sum() == plan.time_at(bar).beats
-    }
-  }
+// A setting that doesn't fit the piece's bars.
+type Misfit { line: Int, problem: Problem, is_grouping: Bool }
 
-  for bar, grouping in groupings {
-    index = if plan.pickup is none { bar - 1 } else { bar }
-    if index >= measures.size {
-      fail Mistake { line: grouping.line, problem: :bar_after_end }
-    }
-
-    time = if bar == 0 { plan.time } else { measures[index].time }
-    if grouping.item.sum() != time.beats {
-      fail Mistake { line: grouping.line, problem: :wrong_sum }
-    }
+// Of several misfits, the earliest mark, time or key is blamed, or else the earliest grouping.
+fn Draft.check_settings(self, plan: Plan, measures: [Measure]) {
+  var misfits =
+    @changes.filter_map((bar, change) => change.misfit(measures.get(bar - plan.first_bar())))
+  if wrong_sum(@grouping, plan.time) is some(misfit) { misfits.push(misfit) }
+  if misfits.min_by(misfit => (misfit.is_grouping, misfit.line)) is some(first) {
+    fail Mistake { line: first.line, problem: first.problem }
   }
+}
+
+// There's no measure if the notes end before this change's bar.
+fn DraftChange.misfit(self, measure: Measure?) -> Misfit? {
+  if measure is some(bar) { return wrong_sum(@grouping, bar.time) }
+  earliest = [@mark?.line, @time?.line, @key?.line].filter_map(line => line).min()
+  line = try (earliest else @grouping?.line)
+  Misfit { line, problem: :bar_after_end, is_grouping: earliest is none }
+}
+
+fn wrong_sum(grouping: Numbered<Grouping>?, time: Time) -> Misfit? {
+  given = try grouping
+  if given.item.sum() == time.beats { return none }
+  Misfit { line: given.line, problem: :wrong_sum, is_grouping: true }
 }
 
 fn Draft.line_of_last_note(self) -> Int? {
@@ -341,11 +341,11 @@ fn Draft.line_of_last_note(self) -> Int? {
     .max_by(note => note.item.end())?.line
 }
 
-fn without_lines<T: Equal + Copy + Owned>(settings: Map<Int, Numbered<T>>) -> Map<Int, T> {
-  claim every bar: Int { result.get(bar) == settings.get(bar)?.item }
+fn without_lines(changes: Map<BarNumber, DraftChange>) -> Map<BarNumber, Change> {
+  claim every bar: BarNumber { result.get(bar) == changes.get(bar)?.without_lines() }
 
-  var plain = Map<Int, T>()
-  for bar, setting in settings { plain[bar] = setting.item }
+  var plain = Map<BarNumber, Change>()
+  for bar, change in changes { plain[bar] = change.without_lines() }
   plain
 }
 

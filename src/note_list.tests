@@ -28,7 +28,7 @@ test "a list with every kind of line" {
     == [("C", 0, quarter), ("B", 4 * quarter, 3 * quarter)]
   expect score.parts[1].notes.is_empty()
 
-  expect score.plan.groupings.get(0) == [2, 1] and score.plan.groupings.get(3) == [2]
+  expect score.plan.grouping == [2, 1] and score.plan.changes.get(3)?.grouping == [2]
 
   (waltz, march) = (Time { beats: 3, unit: 4 }, Time { beats: 2, unit: 4 })
   expect score.plan.measures() == [

@@ -26,7 +26,8 @@ fn plain_bars(plan: Plan) -> List<PlainBar> {
       groups = plain_grouping(time.beats)
     }
 
-    if plan.groupings.get(number) is some(given) { groups = given.map(units => Int(units)) }
+    grouping = if number == 0 { plan.grouping } else { plan.changes.get(number)?.grouping }
+    if grouping is some(given) { groups = given.map(units => Int(units)) }
     unit = whole_note / time.unit
     length = if number == 0 { plan.pickup else 0 } else { time.beats * unit }
     beats = List.filled_by(groups.size + 1, at => now + length - groups[at..].sum() * unit)
@@ -177,13 +178,16 @@ fn random_plan(edit rng: random.Rng, end: Int) -> Plan {
   var time = random_time(edit rng), plan = Plan { time, key: Key { sharps: 0 }, end }
   if rng.below(3) == 0 { plan.pickup = time.length() / 24 * (1 + rng.below(23)) }
 
-  for bar in 0..8 {
-    if bar > 0 and rng.below(5) == 0 {
+  if rng.below(6) == 0 { plan.grouping = random_grouping(edit rng, time.beats) }
+  for bar in 1..8 {
+    var change = Change {}
+    if rng.below(5) == 0 {
       if rng.below(2) == 0 { time = random_time(edit rng) }
-      plan.changes[bar] = Change { time }
+      change.time = time
     }
 
-    if rng.below(6) == 0 { plan.groupings[bar] = random_grouping(edit rng, time.beats) }
+    if rng.below(6) == 0 { change.grouping = random_grouping(edit rng, time.beats) }
+    if change != Change {} { plan.changes[bar] = change }
   }
 
   plan

@@ -79,15 +79,15 @@ pub fn pulses(plan: Plan) -> List<Frozen<Pulse>> {
   claim result.size == plan.measures().size
   claim every i, pulse in result { pulse.value.is_that_of(plan, plan.bar_number(i)) }
 
-  var pulses = List<Frozen<Pulse>>(), pulse = pulse_from(plan, 0, plan.time)
+  var pulses = List<Frozen<Pulse>>(), pulse = pulse_for(plan.time, plan.grouping)
   for index, measure in plan.measures() {
     invariant pulses.size == index
       and pulse.value.is_that_of(plan, max(plan.bar_number(index) - 1, 0))
     invariant every i, each in pulses { each.value.is_that_of(plan, plan.bar_number(i)) }
 
-    bar = if plan.pickup is none { index + 1 } else { index }
-    if plan.groupings.has(bar) or plan.changes.get(bar)?.time is not none {
-      pulse = pulse_from(plan, bar, measure.time)
+    if plan.changes.get(plan.first_bar() + index) is some(change)
+        and (change.time is not none or change.grouping is not none) {
+      pulse = pulse_for(measure.time, change.grouping)
     }
 
     pulses.push(pulse)
@@ -96,6 +96,6 @@ pub fn pulses(plan: Plan) -> List<Frozen<Pulse>> {
   pulses
 }
 
-fn pulse_from(plan: Plan, bar: Int, time: Time) -> Frozen<Pulse> {
-  Frozen.of(Pulse(time, plan.groupings.get(bar) else usual_grouping(time)))
+fn pulse_for(time: Time, given: Grouping?) -> Frozen<Pulse> {
+  Frozen.of(Pulse(time, given else usual_grouping(time)))
 }

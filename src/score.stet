@@ -21,17 +21,25 @@ pub spec fn Score.ends_with_its_notes(self) -> Bool {
 pub data Part { name: Text, notes: List<Note> }
   where every i in 1..notes.size { notes[i - 1].end() <= notes[i].start }
 
-// What all the parts share.
+// What all the parts share: how the piece opens, and what changes at each bar.
 pub data Plan {
   time: Time,
   key: Key,
+  grouping: Grouping? = none,
   pickup: Length? = none,
-  changes: Map<Int, Change> = Map(),      // by bar number, where the first full bar is 1
-  groupings: Map<Int, Grouping> = Map(),  // by bar number too, where the opening one is at 0
-  end: Int,                               // when the last note of any part ends
+  changes: Map<BarNumber, Change> = Map(),
+  end: Int,  // when the last note of any part ends
 }
 
-pub data Change { mark: Mark? = none, time: Time? = none, key: Key? = none }
+// The first full bar is 1.
+pub type BarNumber = Int where it >= 1
+
+pub data Change {
+  mark: Mark? = none,
+  time: Time? = none,
+  key: Key? = none,
+  grouping: Grouping? = none,
+}
 
 // A rehearsal mark's label.
 pub type Mark = Text where not it.is_empty() and it.bytes.all(c => c.is_letter() or c.is_digit())
@@ -67,26 +75,36 @@ pub spec fn Plan.key_at(self, bar: Int) -> Key {
 
 // A grouping lasts until a later bar has another, or a time. This is none where none is in force.
 pub spec fn Plan.grouping_at(self, bar: Int) -> Grouping? {
-  if 0 <= bar <= Int.max_value() and @groupings.get(bar) is some(grouping) { return grouping }
-  if bar < 1 or @change_at(bar).time is not none { none } else { @grouping_at(bar - 1) }
+  if bar < 1 { return @grouping }
+  change = @change_at(bar)
+  if change.grouping is none and change.time is none {
+    @grouping_at(bar - 1)
+  } else {
+    change.grouping
+  }
 }
 
 pub spec fn Plan.change_at(self, bar: Int) -> Change {
   if 1 <= bar <= Int.max_value() { @changes.get(bar) else Change {} } else { Change {} }
 }
 
-// Whether the list gives this grouping at this bar.
-pub spec fn Plan.has_grouping(self, bar: Int, units: [Int]) -> Bool {
-  0 <= bar <= Int.max_value() and @groupings.get(bar) is some(grouping) and grouping == units
-}
-
 pub spec fn Plan.groupings_add_up(self) -> Bool {
-  every bar, grouping in @groupings { grouping.sum() == @time_at(bar).beats }
+  (if @grouping is some(units) { units.sum() == @time.beats } else { true })
+    and every bar, change in @changes {
+      if change.grouping is some(units) { units.sum() == @time_at(bar).beats }
+    }
 }
 
 // When this bar ends. Bar 0 is the pickup, if there is one.
 spec fn Plan.end_of_bar(self, bar: Int) -> Int {
   if bar < 1 { @pickup else 0 } else { @end_of_bar(bar - 1) + @time_at(bar).length() }
+}
+
+// The number of the first of the measures. A pickup is bar 0.
+pub fn Plan.first_bar(self) -> Int {
+  claim result == @bar_number(0)
+
+  if @pickup is none { 1 } else { 0 }
 }
 
 // Counts the bars without making them, so it's safe to ask this of any plan.

@@ -3,7 +3,7 @@
 import random
 import ./lengths { whole_note }
 import ./music { Accidental, Grouping, Key, Letter, Note, Octave, Pitch, Time }
-import ./score { Change, Part, Plan, Score }
+import ./score { BarNumber, Change, Part, Plan, Score }
 import ./shorthand { WrittenBar }
 
 table Span     | per_whole: Int | count: Int {
@@ -75,7 +75,7 @@ pub type Sketch {
 type Steps = List<Step> where 1 <= it.size <= 16
 
 pub fn Sketch.compose(self) -> (Plan, Part) {
-  var notes = List<Note>(), now = 0, changes = Map<Int, Change>()
+  var notes = List<Note>(), now = 0, changes = Map<BarNumber, Change>()
   for step in @steps {
     if step.rest_before is some(span) { now += span.ticks() }
     pitch = step.place.pitch(@home, step.accidental)
@@ -83,17 +83,17 @@ pub fn Sketch.compose(self) -> (Plan, Part) {
     now += step.span.ticks()
   }
 
-  var groupings = Map<Int, Grouping>(), time = @meter.time()
-  if @accents is some(accents) { groupings[0] = grouping_for(time, accents) }
+  var time = @meter.time()
+  grouping = @accents.map(accents => grouping_for(time, accents))
   for index, bar in @bars {
     var change = Change { time: bar.meter?.time(), key: bar.key }
     if bar.is_marked { change.mark = "M{index}" }
     time = change.time else time
-    if bar.accents is some(accents) { groupings[index + 1] = grouping_for(time, accents) }
+    change.grouping = bar.accents.map(accents => grouping_for(time, accents))
     changes[index + 1] = change
   }
 
-  var plan = Plan { time: @meter.time(), key: @key, changes, groupings, end: now }
+  var plan = Plan { time: @meter.time(), key: @key, grouping, changes, end: now }
   if @has_pickup { plan.pickup = whole_note / 8 }
   (plan, Part { name: "Horn", notes })
 }
@@ -140,7 +140,7 @@ fn fraction(ticks: Int) -> Text {
 fn opening_lines(plan: Plan) -> List<Text> {
   var lines: List<Text> = ["time {plan.time.text()}", "key {plan.key.text()}"]
   if plan.pickup is some(length) { lines.push("pickup {fraction(length)}") }
-  if plan.groupings.get(0) is some(grouping) { lines.push(grouping_line(grouping)) }
+  if plan.grouping is some(grouping) { lines.push(grouping_line(grouping)) }
   lines
 }
 
@@ -148,11 +148,8 @@ fn opening_lines(plan: Plan) -> List<Text> {
 fn bar_lines(plan: Plan) -> List<Text> {
   var lines = List<Text>()
   for bar in 1..=plan.measures().count(measure => measure.pickup is none) {
-    if plan.groupings.get(bar) is some(grouping) {
-      lines.push("bar {bar} {grouping_line(grouping)}")
-    }
-
     change = plan.changes.get(bar) else continue
+    if change.grouping is some(grouping) { lines.push("bar {bar} {grouping_line(grouping)}") }
     if change.mark is some(mark) { lines.push("bar {bar} mark {mark}") }
     if change.time is some(time) { lines.push("bar {bar} time {time.text()}") }
     if change.key is some(key) { lines.push("bar {bar} key {key.text()}") }

@@ -10,8 +10,10 @@ test "both versions of any piece read back as its notes" (sketch: Sketch) {
 
 test "the verbose version takes no notice of --beats, --remind or groupings" (sketch: Sketch) {
   (plan, part) = sketch.compose()
+  var ungrouped = Plan { ..plan, grouping: none }
+  for _, edit change in ungrouped.changes { change.grouping = none }
   expect write_both(plan, part, by_beats: true, with_reminders: each(false, true)).verbose.text
-    == write_both(Plan { ..plan, groupings: Map() }, part).verbose.text
+    == write_both(ungrouped, part).verbose.text
 }
 
 // The command itself only reads as far as the next mark.
