@@ -267,10 +267,40 @@ fn Draft.finish(self) -> Score {
   claim if succeeds { result.ends_with_its_notes() }
   claim if succeeds { is_within_limits(result.plan.measures()) }
 
+  time = @opening_time()
+  parts = @sorted_parts()
+  plan = @plan(time, end_of(parts))
+  if plan.is_too_long() {
+    fail Mistake { line: @line_of_last_note(), problem: :too_long }
+  }
+
+  @check_settings(plan)
+  prove every entry: Entry {
+    if @obeys(entry) { lands_in(plan.measures(), entry) }
+  } by {
+    obeyed_entry_lands(plan, plan.measures(), entry)
+  }
+
+  Score { plan, parts }
+}
+
+fn Draft.opening_time(self) -> Time {
   time = @time else fail Mistake { line: none, problem: :no_time }
   if @pickup is some(pickup) and pickup.item >= time.length() {
     fail Mistake { line: pickup.line, problem: :long_pickup }
   }
+
+  time
+}
+
+fn Draft.sorted_parts(self) -> List<Part> {
+  claim if succeeds {
+    every entries: List<Entry> {
+      if @has_notes_of(entries) { has_listed_notes(result, entries) }
+    }
+  }
+
+  claim if succeeds { are_distinct(result.map(part => part.name)) }
 
   parts = @parts.map((name, notes) => sorted_part(name, notes))
   spec listed = @parts.entry_list()
@@ -281,72 +311,7 @@ fn Draft.finish(self) -> Score {
 
   prove parts.map(part => part.name.bytes) == listed.map(part => part.key.bytes)
   prove every i, part in parts { part.notes.size == listed[i].value.size }
-  end = parts.filter_map(part => part.notes.last()?.end()).max()
-    else fail Mistake { line: none, problem: :no_notes }
-  plan = Plan {
-    time,
-    key: @key else Key { sharps: 0 },
-    grouping: @grouping?.item,
-    pickup: @pickup?.item,
-    changes: without_lines(@changes),
-    end,
-  }
-
-  if plan.is_too_long() {
-    fail Mistake { line: @line_of_last_note(), problem: :too_long }
-  }
-
-  measures = plan.measures()
-  @check_settings(plan, measures)
-  prove every bar: Int { plan.change_at(bar) == @change_at(bar) }
-  prove every entry: Entry {
-    if @obeys(entry) { lands_in(measures, entry) }
-  } by {
-    obeyed_entry_lands(plan, measures, entry)
-  }
-
-  Score { plan, parts }
-}
-
-// A setting that doesn't fit the piece's bars.
-type Misfit { line: Int, problem: Problem, is_grouping: Bool }
-
-// Of several misfits, the earliest mark, time or key is blamed, or else the earliest grouping.
-fn Draft.check_settings(self, plan: Plan, measures: [Measure]) {
-  var misfits =
-    @changes.filter_map((bar, change) => change.misfit(measures.get(bar - plan.first_bar())))
-  if wrong_sum(@grouping, plan.time) is some(misfit) { misfits.push(misfit) }
-  if misfits.min_by(misfit => (misfit.is_grouping, misfit.line)) is some(first) {
-    fail Mistake { line: first.line, problem: first.problem }
-  }
-}
-
-// There's no measure if the notes end before this change's bar.
-fn DraftChange.misfit(self, measure: Measure?) -> Misfit? {
-  if measure is some(bar) { return wrong_sum(@grouping, bar.time) }
-  earliest = [@mark?.line, @time?.line, @key?.line].filter_map(line => line).min()
-  line = try (earliest else @grouping?.line)
-  Misfit { line, problem: :bar_after_end, is_grouping: earliest is none }
-}
-
-fn wrong_sum(grouping: Numbered<Grouping>?, time: Time) -> Misfit? {
-  given = try grouping
-  if given.item.sum() == time.beats { return none }
-  Misfit { line: given.line, problem: :wrong_sum, is_grouping: true }
-}
-
-fn Draft.line_of_last_note(self) -> Int? {
-  @parts
-    .filter_map((_, notes) => notes.max_by(note => note.item.end()))
-    .max_by(note => note.item.end())?.line
-}
-
-fn without_lines(changes: Map<BarNumber, DraftChange>) -> Map<BarNumber, Change> {
-  claim every bar: BarNumber { result.get(bar) == changes.get(bar)?.without_lines() }
-
-  var plain = Map<BarNumber, Change>()
-  for bar, change in changes { plain[bar] = change.without_lines() }
-  plain
+  parts
 }
 
 fn sorted_part(name: Str, listed: [Numbered<Note>]) -> Part {
@@ -369,4 +334,72 @@ fn sorted_part(name: Str, listed: [Numbered<Note>]) -> Part {
   }
 
   Part { name, notes }
+}
+
+fn end_of(parts: [Part]) -> Int {
+  parts.filter_map(part => part.notes.last()?.end()).max()
+    else fail Mistake { line: none, problem: :no_notes }
+}
+
+fn Draft.plan(self, time: Time, end: Int) -> Plan {
+  claim result.time == time and result.end == end and result.pickup == @pickup?.item
+  claim result.key == (@key else Key { sharps: 0 }) and result.grouping == @grouping?.item
+  claim every bar: BarNumber {
+    result.changes.get(bar) == @changes.get(bar)?.without_lines()
+  }
+
+  var changes = Map<BarNumber, Change>()
+  for bar, change in @changes { changes[bar] = change.without_lines() }
+  key = @key else Key { sharps: 0 }
+  Plan { time, key, grouping: @grouping?.item, pickup: @pickup?.item, changes, end }
+}
+
+fn Draft.line_of_last_note(self) -> Int? {
+  @parts
+    .filter_map((_, notes) => notes.max_by(note => note.item.end()))
+    .max_by(note => note.item.end())?.line
+}
+
+// A setting that doesn't fit the piece's bars.
+type Misfit { line: Int, problem: Problem, is_grouping: Bool }
+
+// Of several misfits, the earliest mark, time or key is blamed, or else the earliest grouping.
+fn Draft.check_settings(self, plan: Plan) {
+  proved require plan.grouping == @grouping?.item
+  proved require every bar: BarNumber {
+    plan.changes.get(bar) == @changes.get(bar)?.without_lines()
+  }
+
+  claim if succeeds { plan.groupings_add_up() }
+  claim if succeeds {
+    every bar, change in plan.changes {
+      bar <= plan.bar_number(plan.measures().size - 1) or change == Change {}
+    }
+  }
+
+  measures = plan.measures()
+  var misfits =
+    @changes.filter_map((bar, change) => change.misfit(measures.get(bar - plan.first_bar())))
+  if wrong_sum(@grouping, plan.time) is some(misfit) { misfits.push(misfit) }
+  if misfits.min_by(misfit => (misfit.is_grouping, misfit.line)) is some(first) {
+    fail Mistake { line: first.line, problem: first.problem }
+  }
+
+  prove every bar, change in @changes {
+    change.misfit(measures.get(bar - plan.first_bar())) is none
+  }
+}
+
+// There's no measure if the notes end before this change's bar.
+fn DraftChange.misfit(self, measure: Measure?) -> Misfit? {
+  if measure is some(bar) { return wrong_sum(@grouping, bar.time) }
+  earliest = [@mark?.line, @time?.line, @key?.line].filter_map(line => line).min()
+  line = try (earliest else @grouping?.line)
+  Misfit { line, problem: :bar_after_end, is_grouping: earliest is none }
+}
+
+fn wrong_sum(grouping: Numbered<Grouping>?, time: Time) -> Misfit? {
+  given = try grouping
+  if given.item.sum() == time.beats { return none }
+  Misfit { line: given.line, problem: :wrong_sum, is_grouping: true }
 }

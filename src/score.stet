@@ -143,6 +143,7 @@ pub fn Plan.measures(self) -> List<Measure> {
 
   // Only the first bar can be short, and only if there's a pickup.
   claim if @pickup is not none { result.size > 0 }
+  claim result.count(measure => measure.pickup is none) == @bar_number(result.size - 1)
   claim every i, measure in result {
     measure.pickup == if i == 0 { @pickup } else { none }
   }
