@@ -1,21 +1,5 @@
+import ./helpers { laid_out }
 import ./lengths { whole_note }
-import ./note_list
-
-fn Piece.text(self) -> Text {
-  match @sound {
-    :rest => "r{@value.text()}"
-    :struck(pitch) => "{pitch.letter.text}{@value.text()}"
-    :held(pitch) => "~{pitch.letter.text}{@value.text()}"
-  }
-}
-
-// Lays out the first part of a note list. `plan` has the lines above that part, and `notes` those
-// below. Both are separated by commas.
-fn laid_out(plan: Str, notes: Str) -> Text {
-  score = note_list.parse("{plan}, part Horn, {notes}".replace(", ", "\n"))
-  bars = lay_out(score.plan.measures(), score.parts[0])
-  bars.map(bar => bar.pieces.map(piece => piece.text()).join(" ")).join(" | ")
-}
 
 test laid_out {
   "time 2/4", "C4 0 1/2, C4 1/2 1/2"            => "C2 | C2"

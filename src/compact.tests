@@ -1,5 +1,5 @@
 import ./bars as layout
-import ./note_list
+import ./helpers { score_of }
 import ./pulse { pulses }
 import ./score { Part }
 import ./shorthand
@@ -8,15 +8,15 @@ import ./sketches { Sketch }
 // Writes notes that follow one another, each a quarter long unless it has a length after a colon.
 // `plan` has the list's other lines, separated by commas.
 fn written(plan: Str, notes: Str, with_reminders: Bool = false) -> Text {
-  var list = "{plan.replace(", ", "\n")}\npart Horn\n", eighths = 0
+  var list = "{plan}, part Horn", eighths = 0
   for word in notes.words() {
     (pitch, count) = word.cut(':')
     length = (count else "2").to_int() else panic("not a number of eighths")
-    if pitch != "r" { list.add("{pitch} {eighths}/8 {length}/8\n") }
+    if pitch != "r" { list.add(", {pitch} {eighths}/8 {length}/8") }
     eighths += length
   }
 
-  score = note_list.parse(list)
+  score = score_of(list)
   bars = layout.lay_out(score.plan.measures(), score.parts[0])
   text = shorthand.part_text("Horn", write(bars, with_reminders))
   text.trim_prefix("= Horn\n").trim_end()

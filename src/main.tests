@@ -1,5 +1,6 @@
 // These tests run the real main, and the real Python, on a simulated machine.
 import server/scenarios { CommandResult, run_command, write_file }
+import ./helpers { list_of }
 import ./old_programs { OldPrograms, Reading }
 import ./sketches { Sketch, compose_duet, note_list_for }
 
@@ -146,7 +147,7 @@ test "a part is refused if it's written with another part's notes" with scenario
 
 // What's printed for a list whose lines are separated by commas.
 fn printed(options: Str, lines: Str) -> Text {
-  ran = run_command(options, input: lines.replace(", ", "\n"))
+  ran = run_command(options, input: list_of(lines))
   expect ran.exit_code == 0
   ran.stdout
 }
@@ -239,11 +240,10 @@ test "a grouping governs every part with --beats, and changes nothing without" w
 
 test "with --old too, it's the version by beats that's counted" with scenarios {
   with_tool(() => {
-    expect run_command("--beats --old --part Horn", input: nine_eight.replace(", ", "\n"))
-      == CommandResult {
-        stdout: "= Horn\n9/8 (0) Cn4:1 ~Cn4:8 |\n9/8 (0) Dn4:2 ~Dn4:8 r:2 |\n",
-        stderr: "Horn: both versions read back correctly (2 notes, 0 marks); compact 47 characters, verbose 57\n",
-      }
+    expect run_command("--beats --old --part Horn", input: list_of(nine_eight)) == CommandResult {
+      stdout: "= Horn\n9/8 (0) Cn4:1 ~Cn4:8 |\n9/8 (0) Dn4:2 ~Dn4:8 r:2 |\n",
+      stderr: "Horn: both versions read back correctly (2 notes, 0 marks); compact 47 characters, verbose 57\n",
+    }
 
     expect OldPrograms.read.calls[0].args.text
       == "= Horn\n9/8 (0) C4:2. ~C:4. | D ~D:4 r:8 r:4. |\n"
@@ -301,7 +301,7 @@ test "--remind works with --beats and --part" with scenarios {
 
 test "with --old too, it's the version with reminders that's checked and counted" with scenarios {
   with_tool(() => {
-    expect run_command("--remind --old", input: held_sharp.replace(", ", "\n")) == CommandResult {
+    expect run_command("--remind --old", input: list_of(held_sharp)) == CommandResult {
       stdout: "= Violine\n3/4 (0) En5:2 F#5:4 |\n3/4 (0) ~F#5:4 Gn5:2 |\n",
       stderr: "Violine: both versions read back correctly (3 notes, 0 marks); compact 40 characters, verbose 55\n",
     }

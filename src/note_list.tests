@@ -1,3 +1,4 @@
+import ./helpers { list_of }
 import ./lengths { whole_note }
 import ./pulse { pulses }
 import ./score { Measure }
@@ -96,7 +97,7 @@ test "a start that has lost its slash is refused, and isn't written as a million
 
 // The problem with a piece of one note, whose other lines are separated by commas.
 fn problem_with_piece(lines: Str) -> Problem? {
-  mistake_in(lines.replace("C4", "part Horn, C4").replace(", ", "\n"))?.problem
+  mistake_in(list_of(lines.replace("C4", "part Horn, C4")))?.problem
 }
 
 test problem_with_piece {
@@ -188,7 +189,7 @@ test "an opening line may stand anywhere above the first part, and nowhere below
 
 // The mistake in a list of these lines, which are separated by commas, and a note in bar 3.
 fn grouping_mistake(lines: Str) -> Text {
-  mistake = mistake_in("{lines.replace(", ", "\n")}\npart Horn\nC4 0 2") else return "none"
+  mistake = mistake_in(list_of("{lines}, part Horn, C4 0 2")) else return "none"
   "{mistake.problem.name} in line {mistake.line else panic("a line is to blame")}"
 }
 

@@ -1,5 +1,5 @@
+import ./helpers { score_of }
 import ./lengths { whole_note }
-import ./note_list
 
 fn Pulse.text(self) -> Text { @grouping.map(units => "{units}").join("+") }
 
@@ -28,9 +28,9 @@ test usual_beats {
 expect Pulse(Time { beats: 7, unit: 8 }, [2, 2, 3]).beats
   == [0, 2, 4, 7].map(eighths => eighths * whole_note / 8)
 
-// The grouping of each bar in two whole notes. The list's lines are separated by commas.
+// The grouping of each bar in two whole notes.
 fn groupings(lines: Str) -> Text {
-  plan = note_list.parse("{lines.replace(", ", "\n")}\npart Horn\nC4 0 2").plan
+  plan = score_of("{lines}, part Horn, C4 0 2").plan
   pulses(plan).map(pulse => pulse.text()).join(" | ")
 }
 

@@ -1,23 +1,8 @@
-import ./bars
-import ./note_list
-import ./pulse as beats
+import ./helpers { laid_out }
 
-// Writes middle Cs by beats, with every length shown. `plan` has the list's other lines, and each
-// of `notes` is a start and a length. Both are separated by commas.
+// Writes middle Cs by beats, and shows just their values. Each of `notes` is a start and a length.
 fn by_beats(plan: Str, notes: Str) -> Text {
-  score =
-    note_list.parse("{plan}, part Horn, C4 {notes.replace(", ", ", C4 ")}".replace(", ", "\n"))
-  measures = score.plan.measures()
-  laid_out = bars.lay_out(measures, score.parts[0], beats.pulses(score.plan))
-  laid_out.map(bar => bar.pieces.map(piece => piece_text(piece)).join(" ")).join(" | ")
-}
-
-fn piece_text(piece: bars.Piece) -> Text {
-  match piece.sound {
-    :rest => "r{piece.value.text()}"
-    :struck(_) => piece.value.text()
-    :held(_) => "~{piece.value.text()}"
-  }
+  laid_out(plan, "C4 {notes.replace(", ", ", C4 ")}", by_beats: true).replace("C", "")
 }
 
 test "within a beat, values go shortest first only on the way up to a beat" {
