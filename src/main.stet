@@ -11,7 +11,7 @@ import ./note_list { Mistake }
 import ./proofread { Approved }
 import ./read_back { was_read_back }
 import ./score { Part, Plan, Score }
-import ./versions { Versions }
+import ./versions { Style, Versions }
 
 // Writes a list of notes as parts in the shop's shorthand.
 //
@@ -31,6 +31,12 @@ data Options {
 }
 
 Options is cli.Cli { notes as "NOTES", part as "--part NAME" }
+
+fn Options.style(self) -> Style {
+  claim result.by_beats == @beats and result.with_reminders == @remind
+
+  Style { by_beats: @beats, with_reminders: @remind }
+}
 
 table Cause | exit_code: u8 {
   bad_notes | 1
@@ -83,26 +89,16 @@ fn chosen_parts(take parts: List<Part>, wanted: Text?) -> List<Part> {
   parts
 }
 
-spec fn was_written(
-  both: Versions,
-  plan: Plan,
-  part: Part,
-  by_beats: Bool,
-  with_reminders: Bool,
-) -> Bool {
-  any versions.write_both(given_plan, given_part, given_beats, given_reminders) returned written {
-    identical(given_plan, plan)
-      and given_part == part
-      and given_beats == by_beats
-      and given_reminders == with_reminders
-      and written == both
+spec fn was_written(both: Versions, plan: Plan, part: Part, style: Style) -> Bool {
+  any versions.write_both(given_plan, given_part, given_style) returned written {
+    identical(given_plan, plan) and given_part == part and given_style == style and written == both
   }
 }
 
-fn write_parts(plan: Plan, parts: [Part], by_beats: Bool, with_reminders: Bool) -> List<Versions> {
+fn write_parts(plan: Plan, parts: [Part], style: Style) -> List<Versions> {
   claim if succeeds {
     result.size == parts.size and every i, both in result {
-      was_written(both, plan, parts[i], by_beats, with_reminders)
+      was_written(both, plan, parts[i], style)
         and was_read_back(both.compact.text, plan.measures(), parts[i])
         and was_read_back(both.verbose.text, plan.measures(), parts[i])
     }
@@ -111,12 +107,12 @@ fn write_parts(plan: Plan, parts: [Part], by_beats: Bool, with_reminders: Bool) 
   var written = List<Versions>()
   for at, part in parts {
     invariant written.size == at and every i, both in written {
-      was_written(both, plan, parts[i], by_beats, with_reminders)
+      was_written(both, plan, parts[i], style)
         and was_read_back(both.compact.text, plan.measures(), parts[i])
         and was_read_back(both.verbose.text, plan.measures(), parts[i])
     }
 
-    both = versions.write_both(plan, part, by_beats, with_reminders) catch e {
+    both = versions.write_both(plan, part, style) catch e {
       fail Failure { cause: :misread, message: e.message() }
     }
 
@@ -150,12 +146,10 @@ fn run(options: Options) {
     any read_score(file) returned score {
       chosen = asked_for(score.parts, options.part)
       file == options.notes and printed.size == chosen.size and every i, part in chosen {
-        any versions.write_both(plan, given, by_beats, with_reminders) returned both {
-          identical(plan, score.plan)
-            and given == part
-            and by_beats == options.beats
-            and with_reminders == options.remind
-            and printed[i] == if options.old { both.verbose } else { both.compact }
+        any write_parts(_, _, _) returned written {
+          i < written.size
+            and was_written(written[i], score.plan, part, options.style())
+            and printed[i] == if options.old { written[i].verbose } else { written[i].compact }
         }
       }
     }
@@ -174,14 +168,14 @@ fn run(options: Options) {
   claim write_parts.calls.size <= 1
   claim if succeeds {
     (every Stderr.write(_) returned answer { answer is :done })
-      and any write_parts(_, _, _, _) returned written {
+      and any write_parts(_, _, _) returned written {
         Stderr.write.calls.flat_map(call => call.args.bytes)
           == written.flat_map(both => both.summary.bytes + ['\n'])
       }
   }
 
   Score { plan, parts } = read_score(options.notes)
-  written = write_parts(plan, chosen_parts(parts, options.part), options.beats, options.remind)
+  written = write_parts(plan, chosen_parts(parts, options.part), options.style())
   print_parts(written.map(both => if options.old { both.verbose } else { both.compact }))
   print_comparison(written)
 }

@@ -9,18 +9,16 @@ import ./read_back { was_read_back }
 import ./score { Part, Plan }
 import ./shorthand
 
+// How the compact version is written. The verbose one has no options.
+pub data Style { by_beats: Bool = false, with_reminders: Bool = false }
+
 // Both were approved against the same notes and bars, so they read alike.
 pub data Versions { compact: Approved, verbose: Approved, summary: Text }
 
 pub type Writer = compact | verbose
 pub data Disagreement { part: Text, writer: Writer, misread: Misread }
 
-pub fn write_both(
-  plan: Plan,
-  part: Part,
-  by_beats: Bool = false,
-  with_reminders: Bool = false,
-) -> Versions {
+pub fn write_both(plan: Plan, part: Part, style: Style = Style {}) -> Versions {
   require part.notes.all(note => note.end() <= plan.end)
 
   // **Both versions are checked against this part's own notes, and the plan's bars.**
@@ -31,8 +29,9 @@ pub fn write_both(
 
   // Each version is its own writer's, untouched.
   claim if succeeds {
-    laid_out = bars.lay_out(plan.measures(), part, if by_beats { pulses(plan) } else { none })
-    result.compact.text == shorthand.part_text(part.name, compact.write(laid_out, with_reminders))
+    laid_out = bars.lay_out(plan.measures(), part, if style.by_beats { pulses(plan) } else { none })
+    result.compact.text
+      == shorthand.part_text(part.name, compact.write(laid_out, style.with_reminders))
   }
 
   claim if succeeds {
@@ -45,8 +44,8 @@ pub fn write_both(
   }
 
   measures = plan.measures()
-  laid_out = bars.lay_out(measures, part, if by_beats { pulses(plan) } else { none })
-  compact_text = shorthand.part_text(part.name, compact.write(laid_out, with_reminders))
+  laid_out = bars.lay_out(measures, part, if style.by_beats { pulses(plan) } else { none })
+  compact_text = shorthand.part_text(part.name, compact.write(laid_out, style.with_reminders))
   short = approve(compact_text, measures, part) catch misread {
     fail Disagreement { part: part.name, writer: :compact, misread }
   }

@@ -1,9 +1,13 @@
 // These tests put generated pieces through the real Python.
 import ./sketches { Omission, Sketch, without }
 
+fn each_style() -> Style {
+  Style { by_beats: each(false, true), with_reminders: each(false, true) }
+}
+
 test "both versions of any piece read back as its notes" (sketch: Sketch) {
   (plan, part) = sketch.compose()
-  both = write_both(plan, part, by_beats: each(false, true), with_reminders: each(false, true))
+  both = write_both(plan, part, each_style())
   expect old_programs.read(both.compact.text).notes == part.notes
   expect old_programs.read(both.verbose.text).notes == part.notes
 }
@@ -12,14 +16,14 @@ test "the verbose version takes no notice of --beats, --remind or groupings" (sk
   (plan, part) = sketch.compose()
   var ungrouped = Plan { ..plan, grouping: none }
   for _, edit change in ungrouped.changes { change.grouping = none }
-  expect write_both(plan, part, by_beats: true, with_reminders: each(false, true)).verbose.text
-    == write_both(ungrouped, part).verbose.text
+  style = Style { by_beats: true, with_reminders: each(false, true) }
+  expect write_both(plan, part, style).verbose.text == write_both(ungrouped, part).verbose.text
 }
 
 // The command itself only reads as far as the next mark.
 test "from any mark to the end, the two versions read alike" (sketch: Sketch) {
   (plan, part) = sketch.compose()
-  both = write_both(plan, part, by_beats: each(false, true), with_reminders: each(false, true))
+  both = write_both(plan, part, each_style())
   for measure in plan.measures() {
     mark = measure.mark else continue
     expect read_from(mark, both.compact.text) == read_from(mark, both.verbose.text)
