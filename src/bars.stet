@@ -111,12 +111,12 @@ fn Cursor.next_bar(edit self, part: Part, measure: Measure, pulse: Frozen<Pulse>
   proved require @is_in(part)
   claim @is_in(part) and @now == old @now + measure.length() and result.measure == measure
   claim @playback(part) == play_pieces(old @playback(part), result.pieces)
-  claim if pulse is some(beats) { is_written_by_beats(result, beats.value, part, old @now) }
+  claim if pulse is some(given) { is_written_by_beats(result, given.value, part, old @now) }
   claim if pulse is none { has_no_needless_cut(result, part, old @now) }
 
   stretches = @next_stretches(part, measure)
-  values = if pulse is some(beats) {
-    values_by_beats(beats.value, stretches)
+  values = if pulse is some(given) {
+    values_by_beats(given.value, stretches)
   } else {
     stretches.map(stretch => values_for(stretch.length()))
   }

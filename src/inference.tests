@@ -65,7 +65,7 @@ fn try_without(omission: Omission, pitches: [Pitch], key: Key = Key { sharps: 0 
   }
 
   part = Part { name: "Horn", notes }
-  plan = Plan { time: Time { beats: 2, unit: 4 }, key, end: pitches.size * quarter }
+  plan = Plan { time: Time { unit_count: 2, unit: 4 }, key, end: pitches.size * quarter }
   bars = layout.lay_out(plan.measures(), part)
   last = pitches.size - 1
   written = without(omission, bars.map(bar => in_full(bar)), last / 2, last % 2)
@@ -114,7 +114,7 @@ test "they agree on an accidental that's tied over a barline, and on the note af
     ],
   }
 
-  plan = Plan { time: Time { beats: 2, unit: 4 }, key: Key { sharps: 0 }, end: whole_note }
+  plan = Plan { time: Time { unit_count: 2, unit: 4 }, key: Key { sharps: 0 }, end: whole_note }
   bars = layout.lay_out(plan.measures(), part)
   (is_off_tie, is_off_next) = (each(false, true), each(false, true))
   var written = bars.map(bar => in_full(bar))

@@ -218,9 +218,9 @@ pub spec fn ticks_in(word: [u8]) -> Int? {
 
 pub spec fn time_in(word: [u8]) -> Time? {
   (above, some(below)) = word.cut('/') else return none
-  (beats, unit) = (try above.parse_digits(10), try below.parse_digits(10))
-  if beats < 1 or beats > 100_000 or unit < 1 or whole_note % unit != 0 { return none }
-  Time { beats, unit }
+  (count, unit) = (try above.parse_digits(10), try below.parse_digits(10))
+  if count < 1 or count > 100_000 or unit < 1 or whole_note % unit != 0 { return none }
+  Time { unit_count: count, unit }
 }
 
 pub spec fn grouping_in(word: [u8]) -> [Int]? {

@@ -49,39 +49,40 @@ pub data Note { pitch: Pitch, start: Ticks, length: Length }
 pub fn Note.end(self) -> Int { @start + @length }
 
 // The upper end keeps one bar from being longer than a whole piece may be.
-pub type Beats = Int where 1 <= it <= 100_000
+pub type UnitCount = Int where 1 <= it <= 100_000
 
-pub data Time { beats: Beats, unit: Division }
+// 6/8 is six units of an eighth each. Where its two beats fall is up to a Pulse.
+pub data Time { unit_count: UnitCount, unit: Division }
 
 pub fn Time.parse(text: Str) -> Time? {
   claim result == time_in(text)
 
-  (beats, some(unit)) = text.cut('/') else return none
+  (count, some(unit)) = text.cut('/') else return none
   Time {
-    beats: try Beats.of(try beats.parse_digits(10)),
+    unit_count: try UnitCount.of(try count.parse_digits(10)),
     unit: try Division.of(try unit.parse_digits(10)),
   }
 }
 
-pub fn Time.text(self) -> Text { "{@beats}/{@unit}" }
+pub fn Time.text(self) -> Text { "{@unit_count}/{@unit}" }
 
 pub fn Time.unit_length(self) -> Length { whole_note / @unit }
 
 pub fn Time.length(self) -> Length {
-  claim result * @unit == @beats * whole_note
+  claim result * @unit == @unit_count * whole_note
 
-  @beats * @unit_length()
+  @unit_count * @unit_length()
 }
 
 // How many of a time signature's units each beat of a bar has.
-pub type Grouping = List<Beats>
+pub type Grouping = List<UnitCount>
 
 // Reads a grouping such as "2+2+3".
 pub fn parse_grouping(text: Str) -> Grouping? {
   claim if result is some(grouping) { grouping_in(text) is some(units) and units == grouping }
 
-  var grouping = List<Beats>()
-  for digits in text.split('+') { grouping.push(try Beats.of(try digits.parse_digits(10))) }
+  var grouping = List<UnitCount>()
+  for digits in text.split('+') { grouping.push(try UnitCount.of(try digits.parse_digits(10))) }
   grouping
 }
 

@@ -12,7 +12,7 @@ test Pitch.parse {
 }
 
 test Time.parse {
-  "6/8"  => Time { beats: 6, unit: 8 }
+  "6/8"  => Time { unit_count: 6, unit: 8 }
   "0/4"  => none
   "3/0"  => none
   "3/17" => none
@@ -31,7 +31,7 @@ test parse_grouping {
   "9223372036854775807+1" => none
 }
 
-expect Time { beats: 6, unit: 8 }.length() == 3 * whole_note / 4
+expect Time { unit_count: 6, unit: 8 }.length() == 3 * whole_note / 4
 expect Key.parse("8#") is none
 
 fn scale(key: Str) -> Text {

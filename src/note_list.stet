@@ -400,6 +400,6 @@ fn DraftChange.misfit(self, measure: Measure?) -> Misfit? {
 
 fn wrong_sum(grouping: Numbered<Grouping>?, time: Time) -> Misfit? {
   given = try grouping
-  if given.item.sum() == time.beats { return none }
+  if given.item.sum() == time.unit_count { return none }
   Misfit { line: given.line, problem: :wrong_sum, is_grouping: true }
 }

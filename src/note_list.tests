@@ -51,7 +51,7 @@ test "a list with every kind of line" {
 
   expect score.plan.grouping == [2, 1] and score.plan.changes.get(3)?.grouping == [2]
 
-  (waltz, march) = (Time { beats: 3, unit: 4 }, Time { beats: 2, unit: 4 })
+  (waltz, march) = (Time { unit_count: 3, unit: 4 }, Time { unit_count: 2, unit: 4 })
   expect score.plan.measures() == [
     Measure { time: waltz, key: Key { sharps: -1 }, pickup: quarter },
     Measure { time: waltz, key: Key { sharps: -1 } },

@@ -18,18 +18,18 @@ fn plain_grouping(top: Int) -> List<Int> {
 }
 
 fn plain_bars(plan: Plan) -> List<PlainBar> {
-  var all = List<PlainBar>(), now = 0, time = plan.time, groups = plain_grouping(time.beats)
+  var all = List<PlainBar>(), now = 0, time = plan.time, groups = plain_grouping(time.unit_count)
   var number = 0
   while now < plan.end {
     if plan.changes.get(number)?.time is some(changed) {
       time = changed
-      groups = plain_grouping(time.beats)
+      groups = plain_grouping(time.unit_count)
     }
 
     grouping = if number == 0 { plan.grouping } else { plan.changes.get(number)?.grouping }
     if grouping is some(given) { groups = given.map(units => Int(units)) }
     unit = whole_note / time.unit
-    length = if number == 0 { plan.pickup else 0 } else { time.beats * unit }
+    length = if number == 0 { plan.pickup else 0 } else { time.unit_count * unit }
     beats = List.filled_by(groups.size + 1, at => now + length - groups[at..].sum() * unit)
     if length > 0 { all.push(PlainBar { start: now, beats, unit }) }
     now += length
@@ -142,7 +142,7 @@ fn pick(edit rng: random.Rng, choices: [Int]) -> Int { choices[rng.below(choices
 
 fn random_time(edit rng: random.Rng) -> Time {
   top = if rng.below(4) == 0 { 1 + rng.below(40) } else { pick(edit rng, [2, 3, 4, 4, 6, 7, 12]) }
-  Time { beats: top, unit: pick(edit rng, [2, 4, 4, 4, 8, 8, 12, 256]) }
+  Time { unit_count: top, unit: pick(edit rng, [2, 4, 4, 4, 8, 8, 12, 256]) }
 }
 
 fn random_grouping(edit rng: random.Rng, top: Int) -> Grouping {
@@ -178,7 +178,7 @@ fn random_plan(edit rng: random.Rng, end: Int) -> Plan {
   var time = random_time(edit rng), plan = Plan { time, key: Key { sharps: 0 }, end }
   if rng.below(3) == 0 { plan.pickup = time.length() / 24 * (1 + rng.below(23)) }
 
-  if rng.below(6) == 0 { plan.grouping = random_grouping(edit rng, time.beats) }
+  if rng.below(6) == 0 { plan.grouping = random_grouping(edit rng, time.unit_count) }
   for bar in 1..8 {
     var change = Change {}
     if rng.below(5) == 0 {
@@ -186,7 +186,7 @@ fn random_plan(edit rng: random.Rng, end: Int) -> Plan {
       change.time = time
     }
 
-    if rng.below(6) == 0 { change.grouping = random_grouping(edit rng, time.beats) }
+    if rng.below(6) == 0 { change.grouping = random_grouping(edit rng, time.unit_count) }
     if change != Change {} { plan.changes[bar] = change }
   }
 

@@ -1,5 +1,5 @@
 // Where the beats fall in each bar. Places are in ticks from the start of a full bar.
-import ./music { Beats, Grouping, Time }
+import ./music { UnitCount, Grouping, Time }
 import ./score { Plan }
 
 pub type Pulse {
@@ -17,7 +17,7 @@ pub type Pulse {
   claim @has_unit_beats == @grouping.all(units => units == 1)
 
 pub fn Pulse.new(time: Time, take grouping: Grouping) -> Pulse {
-  require grouping.sum() == time.beats
+  require grouping.sum() == time.unit_count
   claim result.time == time and result.grouping == old grouping
 
   var beats: List<Int> = [0], now = 0
@@ -57,11 +57,11 @@ spec fn is_usual(grouping: Grouping, top: Int) -> Bool {
 }
 
 fn usual_grouping(time: Time) -> Grouping {
-  claim is_usual(result, time.beats)
+  claim is_usual(result, time.unit_count)
 
-  if time.beats > 32 { return [time.beats] }
-  units: Beats = if time.beats > 3 and time.beats % 3 == 0 { 3 } else { 1 }
-  List.filled(time.beats / units, units)
+  if time.unit_count > 32 { return [time.unit_count] }
+  units: UnitCount = if time.unit_count > 3 and time.unit_count % 3 == 0 { 3 } else { 1 }
+  List.filled(time.unit_count / units, units)
 }
 
 spec fn Pulse.is_that_of(self, plan: Plan, bar: Int) -> Bool {
@@ -69,7 +69,7 @@ spec fn Pulse.is_that_of(self, plan: Plan, bar: Int) -> Bool {
     and if plan.grouping_at(bar) is some(given) {
       @grouping == given
     } else {
-      is_usual(@grouping, @time.beats)
+      is_usual(@grouping, @time.unit_count)
     }
 }
 

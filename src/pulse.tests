@@ -3,8 +3,8 @@ import ./lengths { whole_note }
 
 fn Pulse.text(self) -> Text { @grouping.map(units => "{units}").join("+") }
 
-fn usual_beats(top: Beats) -> (Int, Int) {
-  grouping = usual_grouping(Time { beats: top, unit: 8 })
+fn usual_beats(top: UnitCount) -> (Int, Int) {
+  grouping = usual_grouping(Time { unit_count: top, unit: 8 })
   expect grouping.all(units => units == grouping[0])
   (grouping.size, grouping[0])
 }
@@ -25,7 +25,7 @@ test usual_beats {
   100000 => (1, 100000)
 }
 
-expect Pulse(Time { beats: 7, unit: 8 }, [2, 2, 3]).beats
+expect Pulse(Time { unit_count: 7, unit: 8 }, [2, 2, 3]).beats
   == [0, 2, 4, 7].map(eighths => eighths * whole_note / 8)
 
 // The grouping of each bar in two whole notes.

@@ -89,9 +89,9 @@ pub spec fn Plan.change_at(self, bar: Int) -> Change {
 }
 
 pub spec fn Plan.groupings_add_up(self) -> Bool {
-  (if @grouping is some(units) { units.sum() == @time.beats } else { true })
+  (if @grouping is some(units) { units.sum() == @time.unit_count } else { true })
     and every bar, change in @changes {
-      if change.grouping is some(units) { units.sum() == @time_at(bar).beats }
+      if change.grouping is some(units) { units.sum() == @time_at(bar).unit_count }
     }
 }
 

@@ -20,22 +20,22 @@ table Span     | per_whole: Int | count: Int {
 
 fn Span.ticks(self) -> Int { whole_note / @per_whole * @count }
 
-table Meter | beats: Int | unit: Int {
-  march     | 2          | 4
-  waltz     | 3          | 4
-  jig       | 6          | 8
-  common    | 4          | 4
-  uneven    | 5          | 8
+table Meter | unit_count: Int | unit: Int {
+  march     | 2               | 4
+  waltz     | 3               | 4
+  jig       | 6               | 8
+  common    | 4               | 4
+  uneven    | 5               | 8
 }
 
-fn Meter.time(self) -> Time { Time { beats: @beats, unit: @unit } }
+fn Meter.time(self) -> Time { Time { unit_count: @unit_count, unit: @unit } }
 
 // A beat starts at each unit whose bit is set.
 type Accents = u8
 
 fn grouping_for(time: Time, accents: Accents) -> Grouping {
   var grouping: Grouping = [1]
-  for unit in 1..time.beats {
+  for unit in 1..time.unit_count {
     if (accents >> unit) % 2 == 1 { grouping.push(1) } else { grouping[grouping.size - 1] += 1 }
   }
 
