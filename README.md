@@ -73,7 +73,7 @@ a short first bar. The time and the key last until they're changed, and the firs
 A note in full is `C#5:4.`: letter, accidental, octave and length. A rest is `r:4`. A `~` ties a note
 to the one before it.
 
-| Mark | Written | If it's left out |
+| Detail | Written | If it's left out |
 |-|-|-|
 | Length | `:4` is a quarter and `:12` a triplet eighth, with up to two dots | That of the last note or rest, with its dots |
 | Octave | `0` to `9`. Middle C is `C4` | The one within a fourth of the last pitch, counting letters |

@@ -1,8 +1,8 @@
 // The compact writer, which decides what can be left out.
 import ./bars { Bar, Piece }
 import ./inference {
-  Memory, after_bar, after_bars, after_sign, after_signs, bar_reads_as, last_marked, read_sign,
-  reads_as, after_passage, bar_needs_its_marks, has_nothing_to_spare, needs_its_marks, restart,
+  Memory, after_bar, after_bars, after_sign, after_signs, bar_reads_as, last_accidental, read_sign,
+  reads_as, after_passage, bar_needs_its_details, has_nothing_to_spare, needs_its_details, restart,
 }
 import ./lengths { Value }
 import ./music { Accidental, Key, Letter, Octave, Pitch, Time }
@@ -97,7 +97,8 @@ spec fn Known.misses_nothing_in(self, memory: Memory) -> Bool {
 // Nobody starts in the middle of a bar, so all readers have seen the same accidentals.
 spec fn Known.is_in_step_with(self, memory: Memory) -> Bool {
   @is_known_to(memory) and every letter: Letter, octave: Octave {
-    @accidentals.get(7 * octave + Int(letter)) == last_marked(memory.marked, letter, octave)
+    @accidentals.get(7 * octave + Int(letter))
+      == last_accidental(memory.with_accidentals, letter, octave)
   }
 }
 
@@ -110,7 +111,7 @@ fn Known.write_bar(edit self, bar: Bar, with_reminders: Bool) -> WrittenBar {
 
   claim every memory: Memory {
     if (old self).misses_nothing_in(memory) {
-      bar_needs_its_marks(restart(memory, result.mark), result, with_reminders)
+      bar_needs_its_details(restart(memory, result.mark), result, with_reminders)
         and @misses_nothing_in(after_bar(restart(memory, result.mark), result))
     }
   }
@@ -155,7 +156,8 @@ fn Known.write_piece(edit self, piece: Piece, key: Key, may_remind: Bool) -> Sig
 
   claim every memory: Memory {
     if (old self).is_in_step_with(memory) and (old self).misses_nothing_in(memory) {
-      needs_its_marks(memory, result, may_remind) and @misses_nothing_in(after_sign(memory, result))
+      needs_its_details(memory, result, may_remind)
+        and @misses_nothing_in(after_sign(memory, result))
     }
   }
 

@@ -11,11 +11,11 @@ pub spec data Memory {
   key: Key?,
   value: Value?,
   pitch: Pitch?,
-  marked: [Pitch],  // the pitches in this bar that had an accidental written
+  with_accidentals: [Pitch],  // the pitches in this bar whose accidental was written
 }
 
 pub spec fn blank() -> Memory {
-  Memory { time: none, key: none, value: none, pitch: none, marked: [] }
+  Memory { time: none, key: none, value: none, pitch: none, with_accidentals: [] }
 }
 
 // Whether someone who has seen nothing before `written` reads it as `bars`.
@@ -50,7 +50,7 @@ pub spec fn open_bar(before: Memory, written: WrittenBar) -> Memory {
     ..before,
     time: written.time else before.time,
     key: written.key else before.key,
-    marked: [],
+    with_accidentals: [],
   }
 }
 
@@ -62,14 +62,19 @@ pub spec fn after_signs(before: Memory, signs: [Sign]) -> Memory {
 pub spec fn after_sign(before: Memory, sign: Sign) -> Memory {
   value = sign.value else before.value
   if sign.head is some(head) and read_pitch(before, head) is some(pitch) {
-    marked = if head.accidental is none { before.marked } else { before.marked + [pitch] }
-    Memory { ..before, value, pitch, marked }
+    with_accidentals = if head.accidental is none {
+      before.with_accidentals
+    } else {
+      before.with_accidentals + [pitch]
+    }
+
+    Memory { ..before, value, pitch, with_accidentals }
   } else {
     Memory { ..before, value }
   }
 }
 
-// This is none if there's nothing to infer a missing mark from.
+// This is none if there's nothing to infer a missing detail from.
 pub spec fn read_sign(memory: Memory, sign: Sign) -> Piece? {
   value = try (sign.value else memory.value)
   head = sign.head else return Piece { sound: :rest, value }
@@ -93,20 +98,21 @@ spec fn nearest_octave(memory: Memory, letter: Letter) -> Octave? {
 
 spec fn inferred_accidental(memory: Memory, head: Head, octave: Octave) -> Accidental? {
   if head.is_tied { return memory.pitch?.accidental }
-  last_marked(memory.marked, head.letter, octave) else memory.key?.accidental(head.letter)
+  last_accidental(memory.with_accidentals, head.letter, octave)
+    else memory.key?.accidental(head.letter)
 }
 
-pub spec fn last_marked(marked: [Pitch], letter: Letter, octave: Octave) -> Accidental? {
-  last = try marked.last()
+pub spec fn last_accidental(pitches: [Pitch], letter: Letter, octave: Octave) -> Accidental? {
+  last = try pitches.last()
   if last.letter == letter and last.octave == octave { return last.accidental }
-  last_marked(marked[..marked.size - 1], letter, octave)
+  last_accidental(pitches[..pitches.size - 1], letter, octave)
 }
 
 // Whether leaving out any one length, octave or accidental would mislead a reader who started at
 // the latest rehearsal mark. Reminders are let off, if they were asked for.
 pub spec fn has_nothing_to_spare(written: [WrittenBar], with_reminders: Bool) -> Bool {
   every i, bar in written {
-    bar_needs_its_marks(restart(after_passage(written[..i]), bar.mark), bar, with_reminders)
+    bar_needs_its_details(restart(after_passage(written[..i]), bar.mark), bar, with_reminders)
   }
 }
 
@@ -119,14 +125,18 @@ pub spec fn restart(memory: Memory, mark: Mark?) -> Memory {
   if mark is none { memory } else { blank() }
 }
 
-pub spec fn bar_needs_its_marks(before: Memory, written: WrittenBar, with_reminders: Bool) -> Bool {
+pub spec fn bar_needs_its_details(
+  before: Memory,
+  written: WrittenBar,
+  with_reminders: Bool,
+) -> Bool {
   every i, sign in written.signs {
     memory = after_signs(open_bar(before, written), written.signs[..i])
-    needs_its_marks(memory, sign, may_remind: with_reminders and i == 0)
+    needs_its_details(memory, sign, may_remind: with_reminders and i == 0)
   }
 }
 
-pub spec fn needs_its_marks(memory: Memory, sign: Sign, may_remind: Bool) -> Bool {
+pub spec fn needs_its_details(memory: Memory, sign: Sign, may_remind: Bool) -> Bool {
   is_same_or_misleads(memory, sign, Sign { ..sign, value: none })
     and if sign.head is some(head) {
       is_reminder =

@@ -32,7 +32,10 @@ fn in_full(bar: Bar) -> WrittenBar {
   WrittenBar { mark, time, key, is_pickup: pickup is not none, signs }
 }
 
-test "the rules and the old reader agree on each mark that's left out" (sketch: Sketch, seed: u64) {
+test "the rules and the old reader agree on each detail that's left out" (
+  sketch: Sketch,
+  seed: u64,
+) {
   set_time_limit(120s)
   (plan, part) = sketch.compose()
   bars = layout.lay_out(plan.measures(), part)
@@ -46,7 +49,7 @@ test "the rules and the old reader agree on each mark that's left out" (sketch: 
         is_accepted = old_reader_accepts(fewer, bars, part)
         claim is_accepted == reads_as(fewer, bars)
 
-        // Some needless marks stay, since even those change what's inferred later.
+        // Some needless details stay, since even those change what's inferred later.
         if is_accepted and rng.below(4) > 0 { written = fewer }
       }
     }
@@ -55,8 +58,8 @@ test "the rules and the old reader agree on each mark that's left out" (sketch: 
 
 data Trial { written: List<WrittenBar>, bars: List<Bar>, is_accepted: Bool }
 
-// Writes quarter notes in full, in bars of 2/4, leaves one mark off the last of them, and asks the
-// old reader.
+// Writes quarter notes in full, in bars of 2/4, leaves one detail off the last of them, and asks
+// the old reader.
 fn try_without(omission: Omission, pitches: [Pitch], key: Key = Key { sharps: 0 }) -> Trial {
   quarter = whole_note / 4
   var notes = List<Note>()

@@ -66,10 +66,14 @@ fn is_in_plain_tuplet(all: [PlainBar], notes: [Note], at: Int) -> Bool {
 type Kind = rest | note | tuplet_note
 
 fn PlainBar.values(self, kind: Kind, start: Int, end: Int) -> List<Value> {
-  today = values_for(end - start)
+  without_beats = values_for(end - start)
   inside = @beats.filter(beat => start < beat < end)
   if inside.is_empty() {
-    return if not @beats.has(start) and @beats.has(end) { today.reversed() } else { today }
+    return if not @beats.has(start) and @beats.has(end) {
+      without_beats.reversed()
+    } else {
+      without_beats
+    }
   }
 
   has_middle = @beats.size == 5
@@ -85,7 +89,7 @@ fn PlainBar.values(self, kind: Kind, start: Int, end: Int) -> List<Value> {
       or (has_middle and [(@beats[0], @beats[2]), (@beats[2], @beats[4])].has((start, end)))
   }
 
-  if today.size == 1 and is_allowed { return today }
+  if without_beats.size == 1 and is_allowed { return without_beats }
   cut = if crosses_middle {
     @beats[2]
   } else {

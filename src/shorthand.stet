@@ -5,7 +5,7 @@ import ./score { Mark }
 
 pub data WrittenBar { mark: Mark?, time: Time?, key: Key?, is_pickup: Bool, signs: List<Sign> }
 
-// A rest has no head.
+// A rest has no head. A sign's length, octave and accidental are called its details.
 pub data Sign { head: Head?, value: Value? }
 
 pub data Head { is_tied: Bool, letter: Letter, accidental: Accidental?, octave: Octave? }

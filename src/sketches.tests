@@ -164,7 +164,7 @@ fn grouping_line(grouping: Grouping) -> Text {
 
 pub type Omission = length | octave | accidental
 
-// Leaves one mark off one sign.
+// Leaves one detail off one sign.
 pub fn without(
   omission: Omission,
   take written: List<WrittenBar>,

@@ -81,7 +81,7 @@ class ReaderTest(unittest.TestCase):
 
 
 class WriterTest(unittest.TestCase):
-    def test_every_mark_is_written_and_reads_back(self):
+    def test_every_detail_is_written_and_reads_back(self):
         notes = [
             Note(Pitch("D", 0, 5), Fraction(0), Fraction(1, 4)),
             Note(Pitch("B", -1, 4), Fraction(5, 8), Fraction(5, 8)),
