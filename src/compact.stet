@@ -1,8 +1,9 @@
 // The compact writer, which decides what can be left out.
 import ./bars { Bar, Piece }
 import ./inference {
-  Memory, after_bar, after_bars, after_sign, after_signs, bar_reads_as, last_accidental, read_sign,
-  reads_as, after_passage, bar_needs_its_details, has_nothing_to_spare, needs_its_details, restart,
+  Memory, after_bar, after_bars, after_passage, after_sign, after_signs, bar_needs_its_details,
+  bar_reads_as, has_nothing_to_spare, last_accidental, needs_its_details, opens_plainly, read_sign,
+  reads_as, reads_by_key, restart,
 }
 import ./lengths { Value }
 import ./music { Accidental, Key, Letter, Octave, Pitch, Time }
@@ -22,12 +23,8 @@ pub fn write(bars: [Bar], with_reminders: Bool = false) -> List<WrittenBar> {
   // reminders that were asked for.
   claim has_nothing_to_spare(result, with_reminders)
 
-  // **It reminds,** after every barline that a note is tied over.
-  claim if with_reminders {
-    every i, bar in bars { has_reminder(result[i], bar) }
-  }
-
-  // So a proofreader who starts at any barline doesn't mistake the accidental of the note there.
+  // **It reminds,** after every barline that a note is tied over, so that a proofreader who starts
+  // at any barline gets the accidental there from the sign and the key alone.
   claim if with_reminders {
     every i, bar in bars { opens_plainly(result[i], bar) }
   }
@@ -49,27 +46,6 @@ pub fn write(bars: [Bar], with_reminders: Bool = false) -> List<WrittenBar> {
   }
 
   written
-}
-
-// Whether a note that's tied into this bar shows its accidental there, unless it's the key's.
-spec fn has_reminder(written: WrittenBar, bar: Bar) -> Bool {
-  :held(pitch) = bar.pieces.first()?.sound else return true
-  pitch.accidental == bar.measure.key.accidental(pitch.letter)
-    or written.signs.first()?.head?.accidental == pitch.accidental
-}
-
-spec fn opens_plainly(written: WrittenBar, bar: Bar) -> Bool {
-  written.signs.first() is some(sign)
-    and bar.pieces.first() is some(piece)
-    and reads_by_key(sign, piece, bar.measure.key)
-}
-
-// Whether someone who knows only the key gets this sign's letter and accidental right.
-spec fn reads_by_key(sign: Sign, piece: Piece, key: Key) -> Bool {
-  :struck(pitch) | :held(pitch) = piece.sound else return sign.head is none
-  sign.head is some(head)
-    and head.letter == pitch.letter
-    and (head.accidental else key.accidental(head.letter)) == pitch.accidental
 }
 
 // What every reader is sure to know, whichever rehearsal mark they started at.
@@ -115,8 +91,6 @@ fn Known.write_bar(edit self, bar: Bar, with_reminders: Bool) -> WrittenBar {
         and @misses_nothing_in(after_bar(restart(memory, result.mark), result))
     }
   }
-
-  claim if with_reminders { has_reminder(result, bar) and opens_plainly(result, bar) }
 
   measure = bar.measure
   if measure.mark is not none { self = Known {} }

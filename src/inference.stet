@@ -152,3 +152,19 @@ pub spec fn needs_its_details(memory: Memory, sign: Sign, may_remind: Bool) -> B
 spec fn is_same_or_misleads(memory: Memory, sign: Sign, shorter: Sign) -> Bool {
   shorter == sign or read_sign(memory, shorter) != read_sign(memory, sign)
 }
+
+// Whether the bar's first sign can be read by the key. So a note that's tied into the bar shows its
+// accidental there, unless it's the key's.
+pub spec fn opens_plainly(written: WrittenBar, bar: Bar) -> Bool {
+  written.signs.first() is some(sign)
+    and bar.pieces.first() is some(piece)
+    and reads_by_key(sign, piece, bar.measure.key)
+}
+
+// Whether someone who knows only the key gets this sign's letter and accidental right.
+pub spec fn reads_by_key(sign: Sign, piece: Piece, key: Key) -> Bool {
+  :struck(pitch) | :held(pitch) = piece.sound else return sign.head is none
+  sign.head is some(head)
+    and head.letter == pitch.letter
+    and (head.accidental else key.accidental(head.letter)) == pitch.accidental
+}
