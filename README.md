@@ -134,7 +134,8 @@ there is cut.
 
 ## What's proved
 The proofs go by this page's rules, as they're restated in src/listing.stet (the list),
-src/inference.stet (the shorthand), src/beat_rules.stet (the beats) and src/read_back.stet (the check).
+src/inference.stet (the shorthand), src/stretch_rules.stet (the barlines), src/beat_rules.stet (the
+beats) and src/read_back.stet (the check).
 
 **Reading the list.** If a list is accepted:
 - Its parts are the listed ones, in order. Each has exactly the notes listed under it, with their

@@ -1,12 +1,13 @@
 // Lays a part out in bars. Gaps become rests, and a note that crosses a barline, or that no single
 // value can show, becomes tied notes.
-import ./beat_rules { are_stretches_of, is_stretch_of, is_written_by_beats }
-import ./lengths { Length, Value, single_value, values_for }
+import ./beat_rules { is_written_by_beats }
+import ./lengths { Length, Value, values_for }
 import ./music { Pitch }
 import ./playback { Playback, Played, as_played, play, play_pieces, play_sound, play_stretches }
 import ./pulse { Pulse }
 import ./rhythm { values_by_beats }
 import ./score { Measure, Part, total_length }
+import ./stretch_rules { add_up, adjoin, are_stretches_of, has_no_needless_cut, is_stretch_of }
 
 // A held pitch is tied to the piece before it.
 pub type Sound = rest | struck(Pitch) | held(Pitch)
@@ -21,14 +22,6 @@ pub data Stretch {
 } where 0 < end - start <= 1 << 60
 
 pub fn Stretch.length(self) -> Length { @end - @start }
-
-// Whether they follow one another from `start` to `end`, with no gap.
-pub spec fn adjoin(stretches: [Stretch], start: Int, end: Int) -> Bool {
-  stretches.size > 0
-    and stretches[0].start == start
-    and stretches[stretches.size - 1].end == end
-    and every i in 1..stretches.size { stretches[i - 1].end == stretches[i].start }
-}
 
 // One note or rest on paper.
 pub data Piece { sound: Sound, value: Value }
@@ -68,18 +61,6 @@ pub fn lay_out(measures: [Measure], part: Part, pulses: List<Frozen<Pulse>>? = n
   }
 
   bars
-}
-
-// Whether the bar that starts at `from` has one value for each stretch that one value can show.
-spec fn has_no_needless_cut(bar: Bar, part: Part, from: Int) -> Bool {
-  any stretches: List<Stretch>, values: List<List<Value>> {
-    are_stretches_of(stretches, part, bar.measure, from)
-      and add_up(stretches, values)
-      and bar.pieces.map(piece => piece.value) == values.flat_map(each => each)
-      and every i, stretch in stretches {
-        single_value(stretch.length()) is none or values[i].size == 1
-      }
-  }
 }
 
 // Everything before `now` has been laid out, which has finished that many of the part's notes.
@@ -178,12 +159,6 @@ fn Cursor.advance(edit self, sound: Sound, origin: Int, limit: Int) -> Stretch {
   stretch = Stretch { sound, start: @now - origin, end: limit - origin }
   @now = limit
   stretch
-}
-
-// Whether each stretch has values that last as long as it does.
-pub spec fn add_up(stretches: [Stretch], values: [List<Value>]) -> Bool {
-  values.size == stretches.size
-    and every i, stretch in stretches { values[i].sum(value => value.ticks) == stretch.length() }
 }
 
 fn tied(stretches: [Stretch], values: [List<Value>]) -> List<Piece> {

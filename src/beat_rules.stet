@@ -1,51 +1,15 @@
 // Rules 2 and 3 of writing by beats, as README.md gives them. Only claims use this. It shares
 // nothing with rhythm.stet but a pulse's list of beats, and the table of values.
-import ./bars { Bar, Sound, Stretch, add_up, adjoin }
+import ./bars { Bar, Sound, Stretch }
 import ./lengths { Value, single_value }
 import ./pulse { Pulse }
-import ./score { Measure, Part }
+import ./score { Part }
+import ./stretch_rules { adjoin, is_written_as }
 
 // Whether the bar that starts at `from` has values that show the beats, for the part's stretches.
 pub spec fn is_written_by_beats(bar: Bar, pulse: Pulse, part: Part, from: Int) -> Bool {
   any stretches: List<Stretch>, values: List<List<Value>> {
-    are_stretches_of(stretches, part, bar.measure, from)
-      and add_up(stretches, values)
-      and shows_the_beats(pulse, stretches, values)
-      and bar.pieces.map(piece => piece.value) == values.flat_map(each => each)
-  }
-}
-
-// They fill the bar, and a pickup is the end of a full one.
-pub spec fn are_stretches_of(
-  stretches: [Stretch],
-  part: Part,
-  measure: Measure,
-  from: Int,
-) -> Bool {
-  (full, barline) = (measure.time.length(), from + measure.length())
-  adjoin(stretches, full - measure.length(), full)
-    and every stretch in stretches { is_stretch_of(stretch, part, barline - full, from, barline) }
-}
-
-// Only a barline cuts a note or a rest short.
-pub spec fn is_stretch_of(
-  stretch: Stretch,
-  part: Part,
-  origin: Int,
-  from: Int,
-  barline: Int,
-) -> Bool {
-  (start, end) = (origin + stretch.start, origin + stretch.end)
-  if stretch.sound is :rest {
-    return not stretch.is_uncut_note
-      and (every note in part.notes { note.end() <= start or end <= note.start })
-      and (end == barline or any note in part.notes { note.start == end })
-  }
-
-  any note in part.notes {
-    start == max(note.start, from)
-      and end == min(note.end(), barline)
-      and stretch.is_uncut_note == (start == note.start and end == note.end())
+    is_written_as(bar, stretches, values, part, from) and shows_the_beats(pulse, stretches, values)
   }
 }
 

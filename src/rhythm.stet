@@ -1,11 +1,12 @@
 // Chooses the values for a bar's stretches so that the beats show. README.md numbers the rules.
-import ./bars { Stretch, add_up, adjoin }
+import ./bars { Stretch }
 import ./beat_rules {
   cut_in, hides_no_beat, is_in_tuplet, keeps_whole, make_a_tuplet, may_stay_whole, placed,
   shows_the_beats, sides_of, span_of,
 }
 import ./lengths { Value, single_value, values_for }
 import ./pulse { Pulse }
+import ./stretch_rules { add_up }
 
 pub fn values_by_beats(pulse: Pulse, stretches: [Stretch]) -> List<List<Value>> {
   proved require every i in 1..stretches.size { stretches[i - 1].end == stretches[i].start }
