@@ -34,38 +34,51 @@ pub fn Value.text(self) -> Text { "{@division}{".".repeat(@dots)}" }
 
 pub fn Value.is_tuplet(self) -> Bool { 256 % @division != 0 }
 
-fn Value.is_dotted_tuplet(self) -> Bool { @dots > 0 and @is_tuplet() }
+// A length that no one value shows is split into these.
+const split_values: List<Value> = longest_first(undotted_values() + dotted_plain_values())
 
-const values_longest_first: List<Value> = all_values()
+// Each of these may stand alone. A dotted tuplet may do nothing else.
+const single_values: List<Value> = longest_first(split_values + dotted_tuplets())
 
-// Triplets get no dot, since a dotted one is an undotted value in disguise: `:12.` is `:8`. Other
-// tuplets get one at most.
-fn all_values() -> List<Value> {
+fn longest_first(values: [Value]) -> List<Value> { values.sorted_by(value => -value.ticks) }
+
+fn undotted_values() -> List<Value> {
   var values = List<Value>()
   for small in 1..=whole_note.isqrt() {
     if whole_note % small != 0 { continue }
     for division in [small, whole_note / small] {
-      ticks = whole_note / division
-      values.push(Value { ticks, division, dots: 0 })
-      if division % 3 == 0 { continue }
-      if ticks % 2 == 0 {
-        values.push(Value { ticks: ticks + ticks / 2, division, dots: 1 })
-      }
-
-      if ticks % 4 == 0 and 256 % division == 0 {
-        values.push(Value { ticks: 2 * ticks - ticks / 4, division, dots: 2 })
-      }
+      values.push(Value { ticks: whole_note / division, division, dots: 0 })
     }
   }
 
-  values.sorted_by(value => -value.ticks)
+  values
+}
+
+// A value that isn't a tuplet may have one dot or two.
+fn dotted_plain_values() -> List<Value> {
+  plain = undotted_values().filter(value => not value.is_tuplet())
+  with_dots(plain, 1) + with_dots(plain, 2)
+}
+
+// A tuplet may have one dot. Triplets get none, since a dotted one is an undotted value in
+// disguise: `:12.` is `:8`.
+fn dotted_tuplets() -> List<Value> {
+  with_dots(undotted_values().filter(value => value.is_tuplet() and value.division % 3 != 0), 1)
+}
+
+// Leaves out those whose last dot wouldn't be a whole number of ticks.
+fn with_dots(undotted: [Value], dots: Dots) -> List<Value> {
+  fraction = 1 << dots
+  undotted
+    .filter(value => value.ticks % fraction == 0)
+    .map(value => Value { ..value, ticks: 2 * value.ticks - value.ticks / fraction, dots })
 }
 
 // The value that shows this length by itself, if there is one.
 pub fn single_value(length: Length) -> Value? {
   claim if result is some(value) { value.ticks == length }
 
-  values_longest_first.first_where(value => value.ticks == length)
+  single_values.first_where(value => value.ticks == length)
 }
 
 // The values that add up to this length, longest first.
@@ -73,7 +86,12 @@ pub fn values_for(length: Length) -> List<Value> {
   claim result.sum(value => value.ticks) == length
   claim if single_value(length) is some(value) { result == [value] }
 
-  if single_value(length) is some(value) { return [value] }
+  if single_value(length) is some(value) { [value] } else { split(length) }
+}
+
+fn split(length: Length) -> List<Value> {
+  claim result.sum(value => value.ticks) == length
+
   var values = List<Value>(), left: Int = length
   while left > 0 {
     value = first_value(left)
@@ -84,14 +102,12 @@ pub fn values_for(length: Length) -> List<Value> {
   values
 }
 
-// The value to begin with when writing this length: the longest that fits, among those that leave
+// The value to begin with when splitting this length: the longest that fits, among those that leave
 // a remainder no finer than the length itself. So 5/8 begins with a half, and not with a triplet.
-// A dotted tuplet is only for a length that it shows by itself.
 fn first_value(length: Length) -> Value {
   claim result.ticks <= length
 
   grain = length.gcd(whole_note)
-  values_longest_first.first_where(value => {
-    value.ticks <= length and value.ticks % grain == 0 and not value.is_dotted_tuplet()
-  }) else panic("the grain divides a whole note, so it's a value itself")
+  split_values.first_where(value => value.ticks <= length and value.ticks % grain == 0)
+    else panic("the grain divides a whole note, so it's a value itself")
 }

@@ -42,7 +42,7 @@ test written {
 }
 
 test "every value lasts as long as its division and dots say" {
-  for value in values_longest_first {
+  for value in single_values {
     (times, over) = [(1, 1), (3, 2), (7, 4)][value.dots]
     expect value.ticks * value.division * over == whole_note * times
   }
@@ -57,9 +57,9 @@ test "a length's values come longest first" (ticks: u32) {
 }
 
 test "a length that one value shows is written as that value" {
-  for value in values_longest_first {
+  for value in single_values {
     expect single_value(value.ticks) == value and values_for(value.ticks) == [value]
-    expect (first_value(value.ticks) == value) == not value.is_dotted_tuplet()
+    expect (first_value(value.ticks) == value) == (value.dots == 0 or not value.is_tuplet())
   }
 }
 
@@ -67,7 +67,7 @@ test "a tuplet value has a dot only if it's the whole length, and never has two"
   count: u8,
   index: u16,
 ) {
-  unit = values_longest_first[Int(index) % values_longest_first.size]
+  unit = single_values[Int(index) % single_values.size]
   values = values_for((Int(count) + 1) * unit.ticks)
   for value in values {
     expect not value.is_tuplet() or value.dots == 0 or (value.dots == 1 and values.size == 1)
