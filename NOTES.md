@@ -42,9 +42,8 @@ Writing by beats:
 - A grouping decides whether a bar has four beats, and so a middle, and whether every beat is one unit.
 
 The list:
-- Notes may be listed in any order. Every part runs to the end of the bar in which the piece's last
-  note ends, and a part with no notes is all rests. A list with no notes at all is refused.
-- A part has no chords. Notes that overlap are refused, so each voice needs a part.
+- Every part runs to the end of the bar in which the piece's last note ends, and a part with no notes
+  is all rests. A list with no notes at all is refused.
 - A mistyped start that's within the limits, such as `178` for `17/8`, becomes bars of rest, with no
   warning.
 - A start or a length has to be a multiple of 1/11,531,520 of a whole note, which covers 256th notes

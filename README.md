@@ -1,35 +1,46 @@
 # shorthand
-Writes a list of notes as parts in a Viennese engraving shop's shorthand. It ties notes over
-barlines, and leaves out each octave, length and accidental that the shop's old reader will infer.
-Before it prints anything, it puts its own version and the old verbose writer's through that reader,
-and compares both with the notes. Those two older programs are in Python, in old_shop/.
+A Viennese engraving shop keeps its music in a shorthand, in which a note's length, octave and
+accidental are left out wherever they can be inferred. This program writes that shorthand for you. You
+give it a list of notes, and it prints each part, with ties over the barlines and nothing to spare.
 
-## Running it
-Build it with `stet build`, which needs Python 3.11 or later and a C compiler. The program is
-tmp/main, and needs the folder main.foreign beside it.
+The shop already has two older programs, which are in Python in old_shop/. The *old reader* reads the
+shorthand, and the *old writer* writes a *verbose* version that leaves nothing out. Before this program
+prints its own *compact* version, it has the old reader read both, and compares them with your notes.
 
-    $ tmp/main samples/laendler.notes
+## Writing parts
+Build the program with `stet build`, which needs Python 3.11 or later and a C compiler. That makes
+tmp/main, and the folder main.foreign, which has to stay beside it. Then give it a list of notes:
+
+    $ cat samples/short.notes
+    time 3/4
+    key 1#
+    part Violine
+    G4   0    1/4
+    A4   1/4  1/4
+    C#5  1/2  1/2
+    D5   1    1/2
+
+    $ tmp/main samples/short.notes
     = Violine
-    3/4 (1#) pickup D5:4 | G:4. F:8 E D | C#:4 D Fn |
-    [A] 3/4 (1#) ~Fn5:4 E B:12 C F# | G:2 r:4 |
+    3/4 (1#) G4:4 A C# | ~C D:2 |
+    Violine: both versions read back correctly (4 notes, 0 marks); compact 40 characters, verbose 63
 
-    = Violoncello
-    3/4 (1#) pickup r:4 | G2:2. | A:2 B:4 |
-    [A] 3/4 (1#) r:4 C3 D | G2:2 r:4 |
-    Violine: both versions read back correctly (13 notes, 1 mark); compact 104 characters, verbose 169
-    Violoncello: both versions read back correctly (6 notes, 1 mark); compact 89 characters, verbose 129
+Each note in the list has a pitch, a start and a length, and the last two are counted in whole notes.
+In the part, `G4:4` is a quarter note, and the notes after it keep that length until `D:2`. The C sharp
+crosses the barline, so it has become two tied quarters.
 
-The parts go to standard output, and the comparison to standard error. `--part Violine` writes just
-one part, and `--old` prints the verbose version instead. `--beats` writes the compact version so that
-the beats show, and `--remind` shows an accidental again after a tie over a barline. With either or
-both, that's then the version that is checked and counted, even with `--old`. With no file, it reads
-standard input.
+The last line is the comparison. It goes to standard error and the parts go to standard output, so
+adding `> parts.txt` saves just the parts. If you name no file, the program reads standard input.
 
-It exits with 1 for a mistake in the notes, 2 for a wrong option or a file that can't be read, 3 if
-output was lost, and 4 if the old reader misread either version. If it's only the comparison that can't
-be written, as on a full disk, the parts are still printed, and it exits with 3. A run that fails for
-another reason keeps its own code. Most of its time goes to the Python: about 20 seconds for 100,000
-notes.
+| Option | What it does |
+|-|-|
+| `--part Violine` | It writes only that part. |
+| `--beats` | It writes the rhythms so that the beats show. See "Writing by beats". |
+| `--remind` | It shows an accidental again after a tie over a barline. See "Reminders". |
+| `--old` | It prints the verbose version instead. |
+
+`--beats` and `--remind` change only the compact version. That's then the one that is checked and
+counted, even with `--old`.
 
 ## The list of notes
 | Line | Meaning |
@@ -42,42 +53,49 @@ notes.
 | `part Violine` | The notes below belong to this part |
 | `F#5 5/8 1/8` | A note's pitch, start and length. `F5` is F natural in any key |
 
+Starts and lengths are in whole notes, and starts count from the beginning of the piece, including any
+pickup. A part's notes may be listed in any order, and gaps become rests. Notes that overlap are
+refused, so there are no chords, and each voice needs a part with its own name. `%` begins a comment.
+
 The opening `time`, `key`, `pickup` and `beats` lines belong before the first `part` line, and one that
 comes after it is a mistake. To change the key halfway, write `bar 9 key 2b`. Lines that begin with
 `bar` may stand anywhere.
 
-Names that Unicode calls canonically equivalent are the same name, such as `Flöte` with an `ö` and with
-an `o` and a combining umlaut. `--part` finds it either way, and a list that gives both is refused. The
-title and the comparison spell it as the list does. `Flote` and `flöte` are other names.
-
-Starts and lengths are in whole notes, and starts count from the beginning of the piece, including any
-pickup. Gaps become rests, and `%` begins a comment. The notes have to end within 100,000 full bars
-and 100,000 whole notes, and a time signature's top number can't be more than 100,000.
-
-A grouping says how many units each beat has. It's one or more whole numbers above 0, which add up to
-the top number in force there. It lasts until a later bar has a `beats` or `time` line, even one that
-repeats the time, and bar 1 is later than the opening. It's never printed.
-
-A grouping may have any number of beats, but a very long one costs memory. With `--beats`, a rest may
-take a sign for every beat, so thousands of beats over thousands of bars can use up all there is.
+A time signature's top number counts units, and a grouping says how many units each beat has. It's one
+or more whole numbers above 0, which add up to the top number in force there. It lasts until a later
+bar has a `beats` or `time` line, even one that repeats the time, and bar 1 is later than the opening.
+It's never printed.
 
 ## The shorthand
+This longer sample has two parts, a pickup, a triplet and a rehearsal mark:
+
+    $ tmp/main samples/laendler.notes
     = Violine
-    3/4 (1#) pickup D5:4 | G:4. F:8 E D | C#:2. | ~C:4 C B |
-    [A] 3/4 (1#) r:4 G4 D5 |
+    3/4 (1#) pickup D5:4 | G:4. F:8 E D | C#:4 D Fn |
+    [A] 3/4 (1#) ~Fn5:4 E B:12 C F# | G:2 r:4 |
+
+    = Violoncello
+    3/4 (1#) pickup r:4 | G2:2. | A:2 B:4 |
+    [A] 3/4 (1#) r:4 C3 D | G2:2 r:4 |
+    Violine: both versions read back correctly (13 notes, 1 mark); compact 104 characters, verbose 169
+    Violoncello: both versions read back correctly (6 notes, 1 mark); compact 89 characters, verbose 129
 
 A part may begin with a title line. Each bar ends with `|`, and may begin with these, in this order:
 a rehearsal mark `[A]`, a time signature `3/4`, a key such as `(1#)`, `(3b)` or `(0)`, and `pickup` for
 a short first bar. The time and the key last until they're changed, and the first bar needs both.
 
 A note in full is `C#5:4.`: letter, accidental, octave and length. A rest is `r:4`. A `~` ties a note
-to the one before it.
+to the one before it, and rests are never tied. Only a pickup is short, so the last bar is filled with
+rests.
 
 | Detail | Written | If it's left out |
 |-|-|-|
 | Length | `:4` is a quarter and `:12` a triplet eighth, with up to two dots | That of the last note or rest, with its dots |
 | Octave | `0` to `9`. Middle C is `C4` | The one within a fourth of the last pitch, counting letters |
 | Accidental | `bb`, `b`, `n`, `#` or `##` | The last one written in this bar for that letter and octave, or else the key's. A tied note keeps that of the note it's tied to |
+
+So an accidental doesn't reach other octaves. One that's only carried over a barline by a tie counts
+for the tied note alone, and a later note in that bar goes back to the key.
 
 ## Values
 A tuplet value is one whose number isn't a power of two, such as `:3`, `:10` or `:20`. In the compact
@@ -109,10 +127,9 @@ except where the lines break.
 ## Writing by beats
 With `--beats`, a full bar of 9/8 is `C:2. ~C:4.` and not `C:1 ~C:8`. The verbose version stays the same.
 
-A time signature's top number counts units. Unless the list gives a grouping, each unit is a beat,
-except that 6, 9, 12 and so on up to 30 go in threes, and a top number above 32 makes a single beat.
-A pickup is the end of a full bar. The middle of a four-beat bar is where its third beat starts, and
-other bars have no middle.
+Unless the list gives a grouping, each unit of the time signature is a beat, except that 6, 9, 12 and
+so on up to 30 go in threes, and a top number above 32 makes a single beat. A pickup is the end of a
+full bar. The middle of a four-beat bar is where its third beat starts, and other bars have no middle.
 
 Barlines cut notes and rests into stretches, and then:
 1. A stretch within one beat gets the values that it would without `--beats`. If it starts off a beat
@@ -128,72 +145,74 @@ Barlines cut notes and rests into stretches, and then:
    if it crosses that. Otherwise it's cut at the first beat inside it if it starts off a beat, and else
    at the last.
 
-A note's pieces are tied, and rests never are. A dotted tuplet value counts as one value, and as a
-tuplet value. So five `:10.` that fill a bar of 3/4 stay whole, but a lone one that crosses a beat
-there is cut.
+A note's pieces are tied. A dotted tuplet value counts as one value, and as a tuplet value. So five
+`:10.` that fill a bar of 3/4 stay whole, but a lone one that crosses a beat there is cut.
 
-## What's proved
-The proofs go by this page's rules, as they're restated in src/listing.stet (the list),
-src/inference.stet (the shorthand), src/stretch_rules.stet (the barlines), src/beat_rules.stet (the
-beats) and src/read_back.stet (the check).
+## Exit codes, names and limits
+The program exits with 1 for a mistake in the notes, 2 for a wrong option or a file that can't be read,
+3 if output was lost, and 4 if the old reader misread either version. If it's only the comparison that
+can't be written, as on a full disk, the parts are still printed, and it exits with 3. A run that fails
+for another reason keeps its own code.
 
-**Reading the list.** If a list is accepted:
-- Its parts are the listed ones, in order. Each has exactly the notes listed under it, with their
-  spelling, octave, start and length. Nothing is rounded, and no line is passed over.
-- No two parts have canonically equivalent names, going by Stet's Unicode library.
-- No opening `time`, `key`, `pickup` or `beats` line comes after its first `part` line.
-- Each rehearsal mark, time and key lands on the bar that the list names. A mark is on no other bar,
-  and a time or a key lasts until a later bar changes it.
-- The groupings are the listed ones. Each is at a bar that the piece has, and adds up to the top number
-  in force. It governs exactly the bars from its own to the next `beats` or `time` line, in every part.
-  Every other bar has its time's usual beats.
-- The bars hold every note, and there's no full bar after the last note has ended.
-- There are at most 100,000 full bars. With the last bar's rests, they last at most 200,000 whole notes.
+Names that Unicode calls canonically equivalent are the same name, such as `Flöte` with an `ö` and with
+an `o` and a combining umlaut. `--part` finds it either way, and a list that gives one name twice, in
+any spelling, is refused. The title and the comparison spell it as the list does. `Flote` and `flöte`
+are other names.
 
-**Writing the compact version,** with or without `--beats` and `--remind`. These proofs cover which
-notes, rests and signs go in each bar, and stop before those are turned into text.
-- Each full bar adds up exactly to its time signature. Only a pickup is short.
-- Playing the bars, with their ties, gives every note its spelling, octave, start and total length,
-  and no other note.
-- A reader who follows the rules under "The shorthand" gets those bars back, from the top or from any
-  rehearsal mark with nothing before it.
-- Every length, octave and accidental that's written is needed by a reader who started at the latest
-  rehearsal mark, or at the top if there's been none. The only exceptions are `--remind`'s reminders.
-- With `--remind`, every note that's tied over a barline shows its accidental in the new bar, unless
-  it's the key's. So with that option, the key is all you need to get a bar's opening accidental right.
-- Without `--beats`, as much of a note or a rest as lies in one bar is written as one value, if the
-  table of values has one for its length.
-- With `--beats`, no written note or rest crosses a beat, except as rule 2 of "Writing by beats" allows.
-  Nothing that the rule allows is cut, whether it's a whole stretch or one side of a cut.
-- Each of the 15 keys has the sharps or flats of its major scale.
+The notes have to end within 100,000 full bars and 100,000 whole notes, and a time signature's top
+number can't be more than 100,000. A list of 100,000 notes takes about 20 seconds, most of which goes
+to the Python.
 
-**Printing.** That the text has the right notes and bars is checked on every run, by the old reader,
-and isn't proved. What's proved is that nothing gets round that check:
-- No part is printed until both versions of every chosen part have come back from the old reader as
-  that part's own notes and bars. That goes for the whole text, and for each passage from one rehearsal
-  mark to the next, read by itself.
-- If a run gets past its options and exits with 0, it has written every chosen part to standard output,
-  once and in order, in the version that was asked for. It has written nothing else there. Standard
-  error has also accepted the whole comparison, with a line for each of those parts.
+A grouping may have any number of beats, but a very long one costs memory. With `--beats`, a rest may
+take a sign for every beat, so thousands of beats over thousands of bars can use up all there is.
 
-**Only tested:**
-- That a valid list is accepted, and that a correct part passes the check, so that anything is printed
-  at all.
-- All the Python: the old reader, the verbose writer, and src/old_programs.py, which converts their
-  values. The proofs about printing trust its answers.
-- That the old reader follows the same rules as the proofs. The two are compared on every pair of
-  letters, every letter in every key, and every accidental on every letter, tied or not, and on
-  generated pieces.
-- That the printed text has no needless length, octave or accidental without `--remind`, and shows the
-  reminders with it. The check on every run wouldn't notice either fault.
-- That the old reader gets a part right from a rehearsal mark all the way to the end.
-- That `--remind` changes nothing more than "Reminders" says. It's compared with a slow model on
-  generated pieces.
-- The table of values, which the proofs trust: which lengths one value such as `:4.` shows, how long
-  each value lasts, and which are tuplets. Every length that a value with at most one dot can show is
-  tried, as a note and as a rest.
-- Which values a length is split into, and in what order. With `--beats`, they're compared with a slow
-  model of all three rules, on generated pieces and on every note in 48ths of a bar, in eight time
-  signatures. The verbose version's order is tried on every length of up to four whole notes, in 132
-  denominators.
-- Titles, line breaks, what the comparison says, and the message and exit code for each failure.
+## What's proved, and what's only tested
+What's *proved* holds for every list, because the compiler has checked the reasoning. What's *tested*
+has been tried on many examples.
+
+**It's proved that a list, once accepted, is taken as you wrote it.**
+- Each part has exactly the notes listed under it. Nothing is rounded, and no line is passed over.
+- Each rehearsal mark, time, key and grouping lands on the bar that you named, and lasts as long as this
+  page says. Each grouping adds up, and a bar without one has its usual beats.
+- The piece ends with the bar of its last note, and has at most 100,000 full bars.
+- No opening line stands below a part, and no two parts have the same name.
+
+**It's proved that the compact version has the right notes, rests and signs in each bar.**
+- Every note keeps its spelling, octave, start and total length, and none is added.
+- Each full bar adds up exactly to its time signature, and each key has the right sharps or flats.
+- Someone who follows "The shorthand" reads it correctly, from the top or from any rehearsal mark.
+- Someone who starts at the latest rehearsal mark, or at the top if there's been none, needs every
+  length, octave and accidental that's written, except for the reminders that you asked for.
+- With `--remind`, a note that's tied over a barline shows its accidental there, unless it's the key's.
+- Without `--beats`, only a barline cuts a note or a rest that one value can show. With `--beats`,
+  nothing crosses a beat except as rule 2 allows, and nothing that it allows is cut.
+
+**The printed text is checked on every run.** Turning those bars into text isn't proved, so the old
+reader reads each part back, whole and from each rehearsal mark to the next. It's proved that no part
+is printed until both versions of every chosen part have come back right. It's also proved that a run
+which writes parts succeeds only if it printed just those that you chose, once and in order, in the
+version that you asked for, and wrote the whole comparison.
+
+**The rest is only tested.**
+- A valid list is accepted and a correct part passes the check, so that anything is printed at all.
+- The old reader and writer work, and the reader follows the rules on this page, even from a rehearsal
+  mark all the way to the end. The proofs about printing trust its answers.
+- The table of values is right about how long each value lasts, which lengths one value can show and
+  which values are tuplets. The proofs trust that table.
+- A length that needs several values gets the right ones, in the right order.
+- The printed text has the reminders and nothing needless, which the check on every run wouldn't
+  notice, and `--remind` changes no more than "Reminders" says.
+- The titles, the line breaks, the comparison's wording, and each failure's message and exit code are
+  right.
+
+## For programmers
+`stet prove --thorough` runs the proofs, and `stet test --thorough --scripts` runs the tests. NOTES.md
+has the rules that must always hold, and the smaller ones that this page leaves out.
+
+The proofs go by this page's rules as they're restated in src/listing.stet (the list),
+src/stretch_rules.stet (the barlines), src/beat_rules.stet (the beats), src/playback.stet (the ties),
+src/inference.stet (the shorthand) and src/read_back.stet (the check). They trust Stet's Unicode library
+to say which names are the same, and src/old_programs.py to convert the Python's values. The tests
+compare the code with slow models of the beats and of the reminders, and src/inference.stet with the old
+reader. Those restatements and models are kept apart from the code on purpose, so that one slip can't
+change both.

@@ -40,8 +40,14 @@ grouping=$(yes 1 | head -n 100000 | paste -sd+)
 printf 'time 100000/4\nbeats %s\npart Horn\nC4 99999/4 1/4\n' "$grouping" | "$PROGRAM" --beats > parts
 test "$(grep -o ' r' parts | wc -l)" -eq 99999
 
-# README.md shows what the sample prints.
+# Each command that README.md shows prints what it shows, apart from blank lines.
 project=$(dirname "$0")/..
-sed -n '/^    \$ tmp\/main samples/,/^The parts go/s/^    //p' "$project/README.md" | tail -n +2 > shown
-"$PROGRAM" "$project/samples/laendler.notes" > printed 2>&1
-grep . printed | diff shown -
+mkdir tmp
+ln -s "$PROGRAM" tmp/main
+ln -s "$project/samples" samples
+sed -n '/^    \$ /,/^[^ ]/s/^    //p' "$project/README.md" > shown
+test "$(grep -c '^\$ tmp/main' shown)" -eq 2
+sed -n 's/^\$ //p' shown | while read -r command; do
+  echo "\$ $command"
+  $command 2>&1
+done | grep . | diff shown -
