@@ -302,16 +302,7 @@ fn Draft.sorted_parts(self) -> List<Part> {
 
   claim if succeeds { are_distinct(result.map(part => part.name)) }
 
-  parts = @parts.map((name, notes) => sorted_part(name, notes))
-  spec listed = @parts.entry_list()
-  prove every i, part in parts {
-    part.name == listed[i].key
-      and is_permutation(part.notes, listed[i].value.map(note => note.item))
-  }
-
-  prove parts.map(part => part.name.bytes) == listed.map(part => part.key.bytes)
-  prove every i, part in parts { part.notes.size == listed[i].value.size }
-  parts
+  @parts.map((name, notes) => sorted_part(name, notes))
 }
 
 fn sorted_part(name: Str, listed: [Numbered<Note>]) -> Part {

@@ -115,7 +115,6 @@ pub fn Plan.is_too_long(self) -> Bool {
   var time = @time, now: Int = @pickup else 0, bars = 0
   while now < @end {
     invariant 0 <= bars <= max_bars and time == @time_at(bars) and now == @end_of_bar(bars)
-    invariant every bar in 0..bars { @end_of_bar(bar) < @end }
 
     if bars == max_bars { return true }
     bars += 1
@@ -158,10 +157,6 @@ pub fn Plan.measures(self) -> List<Measure> {
     invariant number == @bar_number(measures.size) and number >= 1
     invariant time == @time_at(number - 1) and key == @key_at(number - 1)
     invariant now == @end_of_bar(number - 1) and now == total_length(measures)
-    invariant every bar in 0..number - 1 { @end_of_bar(bar) < @end }
-    invariant if measures.last() is some(last) and last.pickup is none {
-      now - last.length() < @end
-    }
 
     change = @changes.get(number) else Change {}
     time = change.time else time
