@@ -340,6 +340,7 @@ fn Draft.plan(self, time: Time, end: Int) -> Plan {
   }
 
   var changes = Map<BarNumber, Change>()
+  changes.reserve(@changes.size)
   for bar, change in @changes { changes[bar] = change.without_lines() }
   key = @key else Key { sharps: 0 }
   Plan { time, key, grouping: @grouping?.item, pickup: @pickup?.item, changes, end }
