@@ -339,6 +339,8 @@ fn Draft.plan(self, time: Time, end: Int) -> Plan {
     result.changes.get(bar) == @changes.get(bar)?.without_lines()
   }
 
+  claim every bar: Int { result.change_at(bar) == @change_at(bar) }
+
   var changes = Map<BarNumber, Change>()
   changes.reserve(@changes.size)
   for bar, change in @changes { changes[bar] = change.without_lines() }
